@@ -1,0 +1,121 @@
+// Reads hymn.txt, which has a heading and then the verses, with blank lines between them.
+import unicode
+import ./music { Signs, Voice }
+import ./repeats
+import ./syllables
+
+// The first bar has `pickup` beats, or is a full one if that's 0.
+pub data Meter { beats: Int, pickup: Int = 0 } where 0 <= pickup < beats
+
+pub data Heading { title: Text, key: Text?, meter: Meter }
+pub data Line { voices: List<Voice>, syllables: List<Text> }
+
+// The lines are in the order that they're sung, with any repeats written out.
+pub data Verse { lines: List<Line> }
+
+pub data Words { heading: Heading, verses: List<Verse> }
+pub data BadWords { message: Text }
+
+pub fn Verse.lines_for(self, voice: Voice) -> List<List<Text>> {
+  @lines.filter(line => line.voices.has(voice)).map(line => line.syllables)
+}
+
+data TypedLine { number: Int, text: Text }
+
+fn TypedLine.mistake(self, reason: Str) -> BadWords {
+  BadWords { message: "line {@number}: {reason}" }
+}
+
+pub fn read_words(text: Str) -> Words {
+  blocks = paragraphs(text)
+  if blocks.size < 2 {
+    fail BadWords { message: "it needs a heading, a blank line and a verse" }
+  }
+
+  Words { heading: read_heading(blocks[0]), verses: blocks[1..].map(block => read_verse(block)) }
+}
+
+fn paragraphs(text: Str) -> List<List<TypedLine>> {
+  var blocks = List<List<TypedLine>>(), block = List<TypedLine>()
+  for at, typed in text.lines() {
+    line = TypedLine { number: at + 1, text: unicode.trim(typed).replace("\t", " ") }
+    if line.text.chars.any(char => char.is_unsafe_to_print()) {
+      fail line.mistake("it has a control character")
+    }
+
+    if not line.text.is_empty() {
+      block.push(line)
+    } else if not block.is_empty() {
+      blocks.push(replace(edit block, []))
+    }
+  }
+
+  if not block.is_empty() { blocks.push(block) }
+  blocks
+}
+
+type Field = title | key | beats | pickup
+
+fn read_heading(lines: [TypedLine]) -> Heading {
+  var fields = Map<Field, TypedLine>()
+  for line in lines {
+    (name, rest) = line.text.cut(':')
+    (some(field), some(value)) = (Field.from_name(name.trim().lower_ascii()), rest)
+      else fail line.mistake("expected title:, key:, beats: or pickup:")
+    if fields.has(field) { fail line.mistake("{field.name} is given twice") }
+    if value.is_empty() { fail line.mistake("{field.name} is blank") }
+    fields[field] = TypedLine { number: line.number, text: unicode.trim(value) }
+  }
+
+  title = fields.get(:title) else fail BadWords { message: "the heading has no title" }
+  beats = fields.get(:beats) else fail BadWords { message: "the heading has no beats" }
+  var meter = Meter { beats: read_count(beats) }
+  if fields.get(:pickup) is some(line) {
+    pickup = read_count(line)
+    if pickup >= meter.beats { fail line.mistake("a pickup has to be shorter than a bar") }
+    meter.pickup = pickup
+  }
+
+  Heading { title: title.text, key: fields.get(:key)?.text, meter }
+}
+
+fn read_count(value: TypedLine) -> Int {
+  if value.text.to_int() is some(count) and count >= 1 { return count }
+  fail value.mistake("expected a whole number of beats, from 1 up")
+}
+
+fn read_verse(typed: [TypedLine]) -> Verse {
+  lines = typed.map(line => read_line(line))
+  signs = typed.map(line => Signs {
+    starts_repeat: line.text.starts_with("|:"),
+    ends_repeat: line.text.ends_with(":|"),
+  })
+
+  visits = repeats.unfold(signs) catch e { fail typed[e.index].mistake(e.mistake.message) }
+  Verse { lines: visits.map(visit => lines[visit.index]) }
+}
+
+const sign_chars = ascii_set("|[]")
+
+fn read_line(line: TypedLine) -> Line {
+  (voices, text) = cut_voices(unicode.trim(line.text.trim_prefix("|:").trim_suffix(":|")))
+    else fail line.mistake("expected some of S, A, T and B in the brackets, as in [TB]")
+  if text.find_in(sign_chars) is not none {
+    fail line.mistake("signs go at the ends of a line, as in |: [TB] words :|")
+  }
+
+  if not text.cut('_').0.chars.any(syllables.is_sung) {
+    fail line.mistake("a line has to begin with a syllable")
+  }
+
+  Line { voices, syllables: syllables.split(text) }
+}
+
+// Everyone sings a line, unless it begins with their letters in brackets.
+fn cut_voices(text: Str) -> (List<Voice>, Str)? {
+  bracketed = text.strip_prefix("[") else return (copy Voice.all[..], text)
+  (letters, rest) = bracketed.cut(']')
+  voices = Voice.all.filter(voice => letters.contains(voice.letter))
+  if voices.is_empty() or voices.size != letters.size { return none }
+  (voices, try rest)
+}

@@ -1,0 +1,49 @@
+const heading = "title: Pese\nbeats: 4\n\n"
+
+fn sung_by(voice: Voice, verse: Str) -> Text {
+  read_words(heading + verse).verses[0].lines_for(voice).map(line => line.join(" ")).join(" / ")
+}
+
+fn refusal(text: Str) -> Text? {
+  _ = read_words(text) catch e { return e.message }
+  none
+}
+
+test "a heading and verses, as Notepad saves them" {
+  words = read_words(
+    "\u{feff}Title: ʻO Ia: 2\r\nkey: Bb\r\npickup: 1\r\nbeats: 3\r\n\r\na\r\ne\r\n \r\n\r\ni"
+  )
+  expect words.heading
+    == Heading { title: "ʻO Ia: 2", key: "Bb", meter: Meter { beats: 3, pickup: 1 } }
+  expect words.verses.map(verse => verse.lines.size) == [2, 1]
+}
+
+test "a line may be for some of the voices, or be repeated" {
+  verse = "a-lo-fa\n|: [SA] pe-se\n[B] se\nmai :|"
+  expect sung_by(:alto, verse) == "a- lo- fa / pe- se / mai / pe- se / mai"
+  expect sung_by(:tenor, verse) == "a- lo- fa / mai / mai"
+  expect sung_by(:bass, verse) == "a- lo- fa / se / mai / se / mai"
+}
+
+test "a bad heading is refused" {
+  expect refusal(each("", heading)) == "it needs a heading, a blank line and a verse"
+  expect refusal("beats: 4\n\na") == "the heading has no title"
+  expect refusal("title: a\n\na") == "the heading has no beats"
+  expect refusal("title:\n\na") == "line 1: title is blank"
+  expect refusal("tempo: 4\n\na") == "line 1: expected title:, key:, beats: or pickup:"
+  expect refusal("beats: 3\n{heading}a") == "line 3: beats is given twice"
+  expect refusal("pickup: 4\n{heading}a") == "line 1: a pickup has to be shorter than a bar"
+  beats = each("0", "-1", "3/4", "99999999999999999999")
+  expect refusal("title: a\nbeats: {beats}\n\na")
+    == "line 2: expected a whole number of beats, from 1 up"
+}
+
+test "a bad line is refused" {
+  expect refusal(heading + each("[X] a", "[] a", "[SA a", "[Tali]"))
+    == "line 4: expected some of S, A, T and B in the brackets, as in [TB]"
+  expect refusal(heading + each("a |: e :|", "[B] |: a :|"))
+    == "line 4: signs go at the ends of a line, as in |: [TB] words :|"
+  expect refusal(heading + each("_ a", "ʻ", "[B]")) == "line 4: a line has to begin with a syllable"
+  expect refusal(heading + "a\n|: e") == "line 5: this |: has no :| of its own"
+  expect refusal(heading + "a\u{1b}e") == "line 4: it has a control character"
+}
