@@ -1,12 +1,14 @@
 import cli
 import io
 import printf
+import ./beats
 import ./compare
 import ./folder { BadFile }
 import ./music { Voice }
 
 // Reads a choir's hymns in do-re-mi notation. Each hymn is a folder.
 type Command =
+  | check(hymns: Hymns)    // name the bars that don't fit
   | compare(hymns: Hymns)  // compare each voice's notes with the older Python reader's
 
 Command is cli.Cli
@@ -18,6 +20,11 @@ table Outcome  | exit_code: u8 {
   clean        | 0
   has_findings | 1
   unreadable   | 2
+}
+
+fn misfits(path: Path) -> List<Text> {
+  hymn = folder.read_hymn(path)
+  beats.misfits(hymn.parts, hymn.heading.meter).map(misfit => misfit.message)
 }
 
 fn disagreements(hymn: Path) -> List<Text> {
@@ -62,6 +69,7 @@ fn report(hymn: cli.File, findings: [Text], if_clean: Str) -> Outcome {
 fn main() -> u8 {
   command = cli.read<Command>("hymns") catch e { return cli.report(e) }
   match command {
+    :check(hymns) => report_each(hymns, "everything fits", misfits)
     :compare(hymns) => report_each(hymns, "both readers find the same notes", disagreements)
   }
 }

@@ -7,6 +7,7 @@ fn with_hymn(scene: fn()) {
     main,
     autostart: false,
     files: [
+      ("pese/hymn.txt", "title: Pese\nbeats: 2\n\nA-lo-fa\n\nʻIa mā-lō"),
       ("pese/soprano.txt", "d : r | m : -"),
       ("pese/alto.txt", "s1 : l1._t1 | d : -"),
       ("pese/tenor.txt", "0 : s.s | s : -"),
@@ -46,5 +47,31 @@ test "a missing hymn doesn't stop the others" with scenarios {
       stdout: "pese: both readers find the same notes\n",
       stderr: "lost: soprano.txt: no such file or folder\n",
     }
+  })
+}
+
+test "check names a bar whose beats don't fit" with scenarios {
+  with_hymn(() => {
+    expect run_command("check pese/") == CommandResult { stdout: "pese/: everything fits\n" }
+    write_file("pese/bass.txt", "0 | d.d : d")
+    expect run_command("check pese") == CommandResult {
+      exit_code: 1,
+      stdout: "pese: bar 1, bass: 1 beat where there should be 2\n",
+    }
+  })
+}
+
+test "check names the file that it can't read" with scenarios {
+  with_hymn(() => {
+    write_file("pese/bass.txt", "0 : 0 |: d.d : d")
+    expect run_command("check pese") == CommandResult {
+      exit_code: 2,
+      stderr: "pese: bass.txt: bar 2: this |: has no :| of its own\n",
+    }
+
+    // An older encoding's long vowel is refused, since guessing could change it.
+    write_file("pese/hymn.txt", concat(["title: Pese\nbeats: 2\n\nl", [0xe2]]))
+    expect run_command("check pese")
+      == CommandResult { exit_code: 2, stderr: "pese: hymn.txt: it isn't UTF-8 text\n" }
   })
 }

@@ -48,3 +48,5 @@ pub fn Sound.written(self) -> Text {
     :rest => "0"
   }
 }
+
+pub fn Bar.beats(self) -> Int { @marks.sum(mark => Int(mark.ticks)) / ticks_per_beat }

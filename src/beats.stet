@@ -1,0 +1,93 @@
+// Finds the bars whose beats don't fit the meter, or don't fit the other voices.
+import ./hymn { Misfit, Part, SungBar }
+import ./music { Bar }
+import ./words { Meter }
+
+pub fn misfits(parts: [Part], meter: Meter) -> List<Misfit> {
+  (wrong_lengths(parts, meter) + wrong_turns(parts)).sorted_by(misfit => misfit.first)
+}
+
+fn usual_beats(meter: Meter, position: Int) -> Int {
+  if position == 0 and meter.pickup > 0 { meter.pickup } else { meter.beats }
+}
+
+// A repeat sign in the middle of a bar leaves two short bars, which are sung as one.
+fn are_one_bar(before: Bar, after: Bar, meter: Meter) -> Bool {
+  has_sign = before.signs.ends_repeat or after.signs.starts_repeat or after.signs.ending is not none
+  has_sign and before.beats() + after.beats() == meter.beats
+}
+
+// Says of each bar whether its length fits the meter.
+fn fitting_bars(bars: [SungBar], meter: Meter) -> List<Bool> {
+  claim result.size == bars.size
+
+  // No exception excuses a bar that's too long.
+  claim every at, sung in bars {
+    if result[at] { sung.bar.beats() <= meter.beats }
+  }
+
+  var fits = List<Bool>()
+  while fits.size < bars.size {
+    at = fits.size
+    sung = bars[at]
+    usual = usual_beats(meter, at)
+    if usual < meter.beats or sung.bar.beats() >= usual {
+      fits.push(sung.bar.beats() == usual)
+    } else if at == bars.size - 1 {
+      // The last bar may leave out the pickup, whether it's the hymn's or its own repeat's.
+      first_time = bars[..at].find_where(earlier => earlier.visit.index == sung.visit.index)
+      fitted_before = first_time is some(position) and fits[position]
+      fits.push(fitted_before or sung.bar.beats() == meter.beats - meter.pickup)
+    } else if are_one_bar(sung.bar, bars[at + 1].bar, meter) {
+      fits.extend([true, true])
+    } else {
+      fits.push(false)
+    }
+  }
+
+  fits
+}
+
+fn wrong_lengths(parts: [Part], meter: Meter) -> List<Misfit> {
+  // Some bars have a choice of lengths. The first voice that fits the meter sets it for the others.
+  var found = List<Misfit>(), chosen = Map<(Int, Size), (music.Voice, Int)>()
+  for part in parts {
+    fits = fitting_bars(part.bars, meter)
+    for at, sung in part.bars {
+      beats = sung.bar.beats()
+      length = beats.with_noun("beat", "beats")
+      if not fits[at] {
+        found.push(part.misfit(at, at, "{length} where there should be {usual_beats(meter, at)}"))
+        continue
+      }
+
+      (voice, theirs) = chosen.get_or_insert((at, sung.visit.index), (part.voice, beats))
+      if beats != theirs {
+        found.push(part.misfit(at, at, "{length} where the {voice.name} has {theirs}"))
+      }
+    }
+  }
+
+  found
+}
+
+// Finds where each voice leaves the order of bars that most of the voices follow.
+fn wrong_turns(parts: [Part]) -> List<Misfit> {
+  lead = parts.min_by(part => parts.count(other => other.visits() != part.visits())) else return []
+  parts.filter_map(part => wrong_turn(part, lead))
+}
+
+fn wrong_turn(part: Part, lead: Part) -> Misfit? {
+  others = "the {lead.voice.name}"
+  for at, sung in part.bars {
+    theirs = lead.bars.get(at) else return part.misfit(at, at, "goes on after {others} has ended")
+    if sung.visit != theirs.visit {
+      return part.misfit(at, at, "the repeats differ, as {others} is at bar {theirs.visit.label()}")
+    }
+  }
+
+  if part.bars.size == lead.bars.size { return none }
+  last = part.bars.size - 1
+  remaining = (lead.bars.size - part.bars.size).with_noun("bar", "bars")
+  part.misfit(last, last, "ends {remaining} before {others}")
+}

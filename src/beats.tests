@@ -1,0 +1,47 @@
+import ./helpers
+
+fn in_three(notations: [Str], pickup: Int = 0) -> List<Text> {
+  misfits(helpers.parts_of(notations), Meter { beats: 3, pickup }).map(misfit => misfit.message)
+}
+
+test "only the voice with the wrong bar is named" {
+  expect in_three(["d:r:m | d:r:m:f", "d.r:m | d:-:-", "0:0:0 | d,r,m:d.,r:m"]) == [
+    "bar 1, alto: 2 beats where there should be 3",
+    "bar 2, soprano: 4 beats where there should be 3",
+  ]
+}
+
+type Length = Int where 1 <= it <= 5
+
+test "with no pickup or repeat, every bar has to be full" (first: Length, others: List<Length>) {
+  lengths = [first] + others
+  notation = lengths.map(length => "d" + ":r".repeat(length - 1)).join("|")
+  found = misfits(helpers.parts_of([notation]), Meter { beats: 3 }).map(misfit => misfit.first)
+  for at, length in lengths { expect found.has(at) == (length != 3) }
+}
+
+test "the last bar may leave out the pickup, if all the voices do" {
+  expect in_three([each("s | d:-:-", "s | d:-")], pickup: 1).is_empty()
+  expect in_three(["s | d"], pickup: 1) == ["bar 2, soprano: 1 beat where there should be 3"]
+  expect in_three(["d:r:m"], pickup: 1) == ["bar 1, soprano: 3 beats where there should be 1"]
+  expect in_three(["s | d:-:-", "s | d:-"], pickup: 1)
+    == ["bar 2, alto: 2 beats where the soprano has 3"]
+}
+
+test "a repeat sign may divide a bar, but a plain bar line may not" {
+  expect in_three(["s | d:r:m | d:- :| s | d:-"], pickup: 1).is_empty()
+  expect in_three(["d:- |: s | d:r:m | d:- :|"]).is_empty()
+  expect in_three(["|: d:r | [1 m :| [2 f | d:-:-"]).is_empty()
+  expect in_three(["d:- | s | d:r:m"]).size == 2
+  expect in_three(["s | d:r:m :|"], pickup: 1)
+    == ["bar 1 (again), soprano: 1 beat where there should be 3"]
+  expect in_three(["d:r:m | d:- :|"]).size == 2
+}
+
+test "the voice that parts from the others is named" {
+  two = "d:r:m | d:r:m"
+  expect in_three(["d:r:m", two, two]) == ["bar 1, soprano: ends 1 bar before the alto"]
+  expect in_three([two, "{two} | {two}"]) == ["bar 3, alto: goes on after the soprano has ended"]
+  expect in_three([two, two, "d:r:m :|"])
+    == ["bar 1 (again), tenor: the repeats differ, as the soprano is at bar 2"]
+}

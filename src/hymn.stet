@@ -1,0 +1,36 @@
+// A hymn as it's sung, with its repeats unfolded.
+import ./music { Bar, Voice }
+import ./repeats { Visit }
+import ./words { Heading, Verse }
+
+pub data SungBar { visit: Visit, bar: Bar }
+
+// A bar's position is its index here. The voices sing the bars at the same position together.
+pub data Part { voice: Voice, bars: List<SungBar> }
+
+pub data Hymn { heading: Heading, parts: List<Part>, verses: List<Verse> }
+
+// Something that doesn't fit, in the bars at these positions.
+pub data Misfit { first: Int, last: Int, message: Text }
+
+pub fn Part.unfolded(voice: Voice, written: [Bar]) -> Part {
+  claim if succeeds {
+    repeats.first_visits(result.visits()) == range_list(0, written.size)
+  }
+
+  claim if succeeds {
+    every sung in result.bars { written.get(sung.visit.index) == sung.bar }
+  }
+
+  visits = repeats.unfold(written.map(bar => bar.signs))
+  Part { voice, bars: visits.map(visit => SungBar { visit, bar: written[visit.index] }) }
+}
+
+pub fn Part.visits(self) -> List<Visit> { @bars.map(sung => sung.visit) }
+
+// Names the bars by their written numbers, so that they can be found in the voice's file.
+pub fn Part.misfit(self, first: Int, last: Int, reason: Str) -> Misfit {
+  from = @bars[first].visit.label()
+  place = if first == last { "bar {from}" } else { "bars {from} to {@bars[last].visit.label()}" }
+  Misfit { first, last, message: "{place}, {@voice.name}: {reason}" }
+}
