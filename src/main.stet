@@ -5,10 +5,11 @@ import ./beats
 import ./compare
 import ./folder { BadFile }
 import ./music { Voice }
+import ./underlay { Underlay }
 
 // Reads a choir's hymns in do-re-mi notation. Each hymn is a folder.
 type Command =
-  | check(hymns: Hymns)    // name the bars that don't fit
+  | check(hymns: Hymns)    // name the bars whose beats or words don't fit
   | compare(hymns: Hymns)  // compare each voice's notes with the older Python reader's
 
 Command is cli.Cli
@@ -24,7 +25,12 @@ table Outcome  | exit_code: u8 {
 
 fn misfits(path: Path) -> List<Text> {
   hymn = folder.read_hymn(path)
-  beats.misfits(hymn.parts, hymn.heading.meter).map(misfit => misfit.message)
+  var found = beats.misfits(hymn.parts, hymn.heading.meter)
+  for verse in hymn.verses {
+    for part in hymn.parts { found.extend(Underlay(part, verse).misfits) }
+  }
+
+  found.map(misfit => misfit.message)
 }
 
 fn disagreements(hymn: Path) -> List<Text> {

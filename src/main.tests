@@ -75,3 +75,17 @@ test "check names the file that it can't read" with scenarios {
       == CommandResult { exit_code: 2, stderr: "pese: hymn.txt: it isn't UTF-8 text\n" }
   })
 }
+
+test "check names a bar whose words don't fit" with scenarios {
+  with_hymn(() => {
+    write_file("pese/tenor.txt", "0 : s | s : -")
+    expect run_command("check pese") == CommandResult {
+      exit_code: 1,
+      stdout: """
+        pese: bar 2, tenor: verse 1 has no note for "fa", in the phrase from bar 1
+        pese: bar 2, tenor: verse 2 has no note for "lō", in the phrase from bar 1
+
+        """,
+    }
+  })
+}

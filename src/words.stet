@@ -11,7 +11,7 @@ pub data Heading { title: Text, key: Text?, meter: Meter }
 pub data Line { voices: List<Voice>, syllables: List<Text> }
 
 // The lines are in the order that they're sung, with any repeats written out.
-pub data Verse { lines: List<Line> }
+pub data Verse { number: Int, lines: List<Line> }
 
 pub data Words { heading: Heading, verses: List<Verse> }
 pub data BadWords { message: Text }
@@ -32,7 +32,10 @@ pub fn read_words(text: Str) -> Words {
     fail BadWords { message: "it needs a heading, a blank line and a verse" }
   }
 
-  Words { heading: read_heading(blocks[0]), verses: blocks[1..].map(block => read_verse(block)) }
+  Words {
+    heading: read_heading(blocks[0]),
+    verses: List.filled_by(blocks.size - 1, at => read_verse(at + 1, blocks[at + 1])),
+  }
 }
 
 fn paragraphs(text: Str) -> List<List<TypedLine>> {
@@ -84,7 +87,7 @@ fn read_count(value: TypedLine) -> Int {
   fail value.mistake("expected a whole number of beats, from 1 up")
 }
 
-fn read_verse(typed: [TypedLine]) -> Verse {
+fn read_verse(number: Int, typed: [TypedLine]) -> Verse {
   lines = typed.map(line => read_line(line))
   signs = typed.map(line => Signs {
     starts_repeat: line.text.starts_with("|:"),
@@ -92,7 +95,7 @@ fn read_verse(typed: [TypedLine]) -> Verse {
   })
 
   visits = repeats.unfold(signs) catch e { fail typed[e.index].mistake(e.mistake.message) }
-  Verse { lines: visits.map(visit => lines[visit.index]) }
+  Verse { number, lines: visits.map(visit => lines[visit.index]) }
 }
 
 const sign_chars = ascii_set("|[]")

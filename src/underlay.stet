@@ -1,0 +1,83 @@
+// One voice's bars with one verse's words under them, and the bars where those words don't fit.
+import ./fitting { Phrase, Placed }
+import ./hymn { Misfit, Part }
+import ./syllables
+import ./words { Verse }
+
+pub data Underlay { bars: List<List<Placed>>, misfits: List<Misfit> }
+
+pub fn Underlay.new(part: Part, verse: Verse) -> Underlay {
+  marks = part.bars.flat_map(sung => sung.bar.marks)
+  phrases = fitting.fit_verse(marks, verse.lines_for(part.voice))
+  placed = phrases.flat_map(phrase => phrase.placed)
+
+  // `positions` has the position of each mark's bar.
+  var bars = List<List<Placed>>(), positions = List<Int>()
+  for at, sung in part.bars {
+    count = sung.bar.marks.size
+    bars.push(placed[positions.size..positions.size + count])
+    positions.grow_by(count, at)
+  }
+
+  var misfits = List<Misfit>(), start = 0
+  for phrase in phrases {
+    end = start + phrase.placed.size
+    if miscount(part, verse, phrase, positions[start..end]) is some(misfit) { misfits.push(misfit) }
+    start = end
+  }
+
+  for at in carries_from_silence(placed) {
+    reason = "verse {verse.number} has no syllable for _ to carry, since the voice was silent"
+    misfits.push(part.misfit(positions[at], positions[at], reason))
+  }
+
+  Underlay { bars, misfits }
+}
+
+// Names the bars where a phrase's notes or words run out. The slip itself may be anywhere in the
+// phrase, so the message also says where that began.
+fn miscount(part: Part, verse: Verse, phrase: Phrase, positions: [Int]) -> Misfit? {
+  var note_bars = List<Int>(), wordless_bars = List<Int>()
+  for at, item in phrase.placed {
+    if item.mark.sound is not :note(_) { continue }
+    note_bars.push(positions[at])
+    if item.syllable is none { wordless_bars.push(positions[at]) }
+  }
+
+  // A voice that only rests has no note to point to.
+  begins = note_bars.first() else positions[0]
+  ends = note_bars.last() else begins
+  (first, reason) = if wordless_bars.first() is some(first_wordless) {
+    (first_wordless, "has no syllable for {wordless_bars.size.with_noun("note", "notes")}")
+  } else if not phrase.left_over.is_empty() {
+    (ends, "has no note for \"{phrase.left_over.join(" ")}\"")
+  } else {
+    return none
+  }
+
+  since = if begins == first {
+    ""
+  } else {
+    ", in the phrase from bar {part.bars[begins].visit.label()}"
+  }
+
+  part.misfit(first, ends, "verse {verse.number} {reason}{since}")
+}
+
+// Finds the marks where an underscore, in the notes or the words, follows a rest or nothing at all.
+fn carries_from_silence(placed: [Placed]) -> List<Int> {
+  var found = List<Int>(), is_silent = true
+  for at, item in placed {
+    match item.mark.sound {
+      :hold => {}
+      :rest => is_silent = true
+      :note(_) | :carried(_) => {
+        in_words = item.syllable is some(syllable) and syllables.is_carry(syllable)
+        if is_silent and (in_words or item.mark.sound is :carried(_)) { found.push(at) }
+        is_silent = false
+      }
+    }
+  }
+
+  found
+}
