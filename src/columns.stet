@@ -1,0 +1,71 @@
+// Lines up one bar of several voices, with a column for each moment at which any of them moves.
+import ./music { Mark }
+
+// What one voice is doing in a column. The number is the index of its mark.
+pub type Cell = begins(Size) | goes_on(Size) | ended
+
+// The tick is counted from the bar line.
+pub data Column { tick: Size, cells: List<Cell> }
+
+spec fn onset(marks: [Mark], index: Int) -> Int { marks[..index].sum(mark => Int(mark.ticks)) }
+
+spec fn is_true_at(cell: Cell, marks: [Mark], tick: Int) -> Bool {
+  match cell {
+    :begins(index) => index < marks.size and onset(marks, index) == tick
+    :goes_on(index) => index < marks.size and onset(marks, index) < tick < onset(marks, index + 1)
+    :ended => onset(marks, marks.size) <= tick
+  }
+}
+
+pub fn line_up(voices: [List<Mark>]) -> List<Column> {
+  // The columns are in order of time, so no moment has two.
+  claim every at in 1..result.size { result[at - 1].tick < result[at].tick }
+
+  // A column has what each voice is doing at its moment.
+  claim every column in result {
+    column.cells.size == voices.size
+      and every voice, marks in voices { is_true_at(column.cells[voice], marks, column.tick) }
+  }
+
+  // Every mark is shown, in the column for the moment that it begins.
+  claim every voice, marks in voices {
+    every index in 0..marks.size {
+      any column in result {
+        column.tick == onset(marks, index) and column.cells[voice] == :begins(index)
+      }
+    }
+  }
+
+  timelines = voices.map(marks => timeline(marks))
+  length = timelines.map(line => line.size).max() else 0
+  var columns = List<Column>()
+  for tick in 0..length {
+    invariant every voice, line in timelines {
+      every past, cell in line {
+        if past < tick and cell is :begins(_) {
+          any column in columns { column.tick == past and column.cells[voice] == cell }
+        }
+      }
+    }
+
+    cells: List<Cell> = timelines.map(line => line.get(tick) else :ended)
+    if cells.any(cell => cell is :begins(_)) { columns.push(Column { tick, cells }) }
+  }
+
+  columns
+}
+
+// Returns what a voice is doing at each tick of its bar.
+fn timeline(marks: [Mark]) -> List<Cell> {
+  claim result.size == onset(marks, marks.size)
+  claim every tick, cell in result { is_true_at(cell, marks, tick) }
+  claim every index in 0..marks.size { result.get(onset(marks, index)) == :begins(index) }
+
+  var cells = List<Cell>()
+  for index, mark in marks {
+    cells.push(:begins(index))
+    cells.grow_by(mark.ticks - 1, :goes_on(index))
+  }
+
+  cells
+}
