@@ -5,15 +5,23 @@ import ./beats
 import ./compare
 import ./folder { BadFile }
 import ./music { Voice }
+import ./sheet { Sheet }
 import ./underlay { Underlay }
 
 // Reads a choir's hymns in do-re-mi notation. Each hymn is a folder.
 type Command =
-  | check(hymns: Hymns)    // name the bars whose beats or words don't fit
+  | sheet(hymn: cli.File, SheetOptions)  // print a rehearsal sheet for each verse
+  | check(hymns: Hymns)  // name the bars whose beats or words don't fit
   | compare(hymns: Hymns)  // compare each voice's notes with the older Python reader's
+
+data SheetOptions {
+  verse: Positive?,      // print only this verse
+  width: Positive = 80,  // the width of the page, in characters
+}
 
 Command is cli.Cli
 
+type Positive = Int where it >= 1
 type Hymns = List<cli.File> where it.size > 0
 
 // A run over several hymns exits with the highest code.
@@ -49,8 +57,8 @@ fn about(hymn: cli.File, message: Str) -> Text {
   printf.replace_control_chars("{hymn.text()}: {message}")
 }
 
-fn refuse(hymn: cli.File, failure: BadFile) -> Outcome {
-  io.print_error(about(hymn, failure.message))
+fn refuse(hymn: cli.File, reason: Str) -> Outcome {
+  io.print_error(about(hymn, reason))
   :unreadable
 }
 
@@ -58,7 +66,10 @@ fn refuse(hymn: cli.File, failure: BadFile) -> Outcome {
 fn report_each(hymns: [cli.File], if_clean: Str, find: fn(Path) -> List<Text> fails BadFile) -> u8 {
   var exit_code = Outcome.clean.exit_code
   for hymn in hymns {
-    outcome = report(hymn, find(hymn.path()), if_clean) catch failure { refuse(hymn, failure) }
+    outcome = report(hymn, find(hymn.path()), if_clean) catch failure {
+      refuse(hymn, failure.message)
+    }
+
     exit_code = max(exit_code, outcome.exit_code)
   }
 
@@ -72,9 +83,29 @@ fn report(hymn: cli.File, findings: [Text], if_clean: Str) -> Outcome {
   :clean
 }
 
+fn print_sheets(name: cli.File, options: SheetOptions) -> Outcome {
+  hymn = folder.read_hymn(name.path()) catch failure { return refuse(name, failure.message) }
+  if options.verse is some(number) and number > hymn.verses.size {
+    return refuse(name, "there's no verse {number}")
+  }
+
+  var outcome = Outcome.clean
+  for at, verse in hymn.verses.filter(
+    each => options.verse is none or options.verse == each.number
+  ) {
+    sheet = Sheet(hymn, verse, options.width)
+    if at > 0 { Console.print("\n") }
+    Console.print(sheet.text)
+    if not sheet.misfits.is_empty() { outcome = :has_findings }
+  }
+
+  outcome
+}
+
 fn main() -> u8 {
   command = cli.read<Command>("hymns") catch e { return cli.report(e) }
   match command {
+    :sheet(hymn, options) => print_sheets(hymn, options).exit_code
     :check(hymns) => report_each(hymns, "everything fits", misfits)
     :compare(hymns) => report_each(hymns, "both readers find the same notes", disagreements)
   }

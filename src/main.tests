@@ -89,3 +89,57 @@ test "check names a bar whose words don't fit" with scenarios {
     }
   })
 }
+
+test "a sheet lines up voices that enter one after another" with scenarios {
+  with_hymn(() => {
+    second = """
+      Pese
+      Verse 2, 2 beats in a bar
+
+        1              2
+      S |d   :r    -   |m    -   :-  |
+         ʻIa  mā-       lō
+      A |s1  :l1  ._t1 |d    -   :-  |
+         ʻIa  mā-       lō
+      T |0   :s   .s   |s    -   :-  |
+              ʻIa  mā-  lō
+      B |0   :0        |d   .d   :d  |
+                        ʻIa  mā-  lō
+
+      """
+    expect run_command("sheet pese --verse 2") == CommandResult { stdout: second }
+    first = run_command("sheet pese --verse 1").stdout
+    expect run_command("sheet pese") == CommandResult { stdout: "{first}\n\n{second}" }
+    expect run_command("sheet pese --verse 3")
+      == CommandResult { exit_code: 2, stderr: "pese: there's no verse 3\n" }
+  })
+}
+
+test "a sheet shows what doesn't fit, and the voices meet again at the next bar" with scenarios {
+  with_hymn(() => {
+    write_file("pese/soprano.txt", "d | m : -")
+    write_file("pese/alto.txt", "d : r | m : f")
+    expect run_command("sheet pese --verse 1") == CommandResult {
+      exit_code: 1,
+      stdout: """
+        Pese
+        Verse 1, 2 beats in a bar
+
+          1 !           2 !
+        S |d            |m    -   :-  |
+           A-            lo-
+        A |d  :r    -   |m    -   :f  |
+           A-  lo-       fa        ?
+        T |0  :s   .s   |s    -   :-  |
+               A-   lo-  fa
+        B |0  :0        |d   .d   :d  |
+                         A-   lo-  fa
+
+        ! bar 1, soprano: 1 beat where there should be 2
+        ! bar 2, soprano: verse 1 has no note for "fa", in the phrase from bar 1
+        ! bar 2, alto: verse 1 has no syllable for 1 note, in the phrase from bar 1
+
+        """,
+    }
+  })
+}
