@@ -4,7 +4,13 @@ import ./music { Bar }
 import ./words { Meter }
 
 pub fn misfits(parts: [Part], meter: Meter) -> List<Misfit> {
-  (wrong_lengths(parts, meter) + wrong_turns(parts)).sorted_by(misfit => misfit.first)
+  found = parts.filter_map(opening_hold) + wrong_lengths(parts, meter) + wrong_turns(parts)
+  found.sorted_by(misfit => misfit.first)
+}
+
+fn opening_hold(part: Part) -> Misfit? {
+  if part.bars[0].bar.marks[0].sound is not :hold { return none }
+  part.misfit(0, 0, "there's no note for - to hold (write 0 for a rest)")
 }
 
 fn usual_beats(meter: Meter, position: Int) -> Int {

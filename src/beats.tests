@@ -45,3 +45,8 @@ test "the voice that parts from the others is named" {
   expect in_three([two, two, "d:r:m :|"])
     == ["bar 1 (again), tenor: the repeats differ, as the soprano is at bar 2"]
 }
+
+test "a voice can't begin with a hold" {
+  expect in_three(["0:-:d", "-:-:d"])
+    == ["bar 1, alto: there's no note for - to hold (write 0 for a rest)"]
+}
