@@ -7,17 +7,19 @@ import ./words { Verse }
 pub data Underlay { bars: List<List<Placed>>, misfits: List<Misfit> }
 
 pub fn Underlay.new(part: Part, verse: Verse) -> Underlay {
+  claim every bar in result.bars {
+    every item in bar {
+      if item.mark.sound is :rest { item.syllable is none }
+    }
+  }
+
   marks = part.bars.flat_map(sung => sung.bar.marks)
   phrases = fitting.fit_verse(marks, verse.lines_for(part.voice))
   placed = phrases.flat_map(phrase => phrase.placed)
 
   // `positions` has the position of each mark's bar.
-  var bars = List<List<Placed>>(), positions = List<Int>()
-  for at, sung in part.bars {
-    count = sung.bar.marks.size
-    bars.push(placed[positions.size..positions.size + count])
-    positions.grow_by(count, at)
-  }
+  var positions = List<Int>()
+  for at, sung in part.bars { positions.grow_by(sung.bar.marks.size, at) }
 
   var misfits = List<Misfit>(), start = 0
   for phrase in phrases {
@@ -31,7 +33,24 @@ pub fn Underlay.new(part: Part, verse: Verse) -> Underlay {
     misfits.push(part.misfit(positions[at], positions[at], reason))
   }
 
-  Underlay { bars, misfits }
+  Underlay { bars: into_bars(placed, part.bars.map(sung => sung.bar.marks.size)), misfits }
+}
+
+fn into_bars(placed: [Placed], sizes: [Size]) -> List<List<Placed>> {
+  require placed.size == sizes.sum()
+  claim result.flat_map(bar => bar) == placed
+  claim result.map(bar => bar.size) == sizes
+
+  var bars = List<List<Placed>>(), start = 0
+  for at, size in sizes {
+    invariant start == sizes[..at].sum() and 0 <= start <= placed.size
+    invariant bars.flat_map(bar => bar) == placed[..start]
+
+    bars.push(placed[start..start + size])
+    start += size
+  }
+
+  bars
 }
 
 // Names the bars where a phrase's notes or words run out. The slip itself may be anywhere in the
