@@ -13,3 +13,16 @@
 5. Unfolding the repeats loses no bar.
 6. A bar whose words or beats don't fit is named.
 7. The new reader finds the same notes as the Python one.
+
+## Other rules
+- Every bar has the heading's beats, with three exceptions: the pickup, a last bar that leaves out the pickup, and two short bars that make a full one across a repeat sign. The voices have to agree on which they use.
+- Bars are numbered from 1 as they're written, so a pickup and each half of a divided bar have numbers. A bad bar inside a repeat is named each time that it's sung.
+- After a bar of the wrong length, the voices start level again at the next bar line.
+- If the voices' repeats or lengths differ, the order that most of them follow is taken as right, and the highest voice's in a tie.
+- A `_` straight after a rest, and a `-` that begins a voice, are named as not fitting.
+- A phrase that's all rests uses up no line of the words.
+- Punctuation or a glottal stop that stands alone takes no note, and joins the syllable before it, or the first one in its line.
+- A verse's repeat signs and voice letters apply to whole lines. A chorus is typed in each verse.
+- A file that isn't UTF-8 is refused, since guessing its encoding could change a long vowel.
+- A bar that's wider than the page is printed whole.
+- Only `compare` calls Python, and it doesn't read hymn.txt. It compares the bars as they're written, and names the first difference in each.
