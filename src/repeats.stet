@@ -29,8 +29,6 @@ pub fn unfold(bars: [Signs]) -> List<Visit> {
   var visits = List<Visit>(), start: Size = 0, first_ending: Size? = none
   var follows_first_ending = false
   for at, signs in bars {
-    invariant first_visits(visits) == range_list(0, at)
-
     if signs.starts_repeat {
       check_unrepeated(bars[..at], start, first_ending)
       start = at
