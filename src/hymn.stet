@@ -22,6 +22,12 @@ pub fn Part.unfolded(voice: Voice, written: [Bar]) -> Part {
     every sung in result.bars { written.get(sung.visit.index) == sung.bar }
   }
 
+  claim succeeds == repeats.signs_pair_up(written.map(bar => bar.signs))
+  claim if succeeds {
+    repeats.steps_of(result.visits())
+      == repeats.sung_order(written.map(bar => bar.signs), written.size)
+  }
+
   visits = repeats.unfold(written.map(bar => bar.signs))
   Part { voice, bars: visits.map(visit => SungBar { visit, bar: written[visit.index] }) }
 }

@@ -41,3 +41,8 @@ test "a tune built from sections is sung section by section" (sections: List<Sec
 
   expect unfold(bars) == expected
 }
+
+test "a first ending may be all of its repeat, and a second may begin the next" {
+  expect order("d |: [1 r :| [2 m") == [1, 2, 3]
+  expect order("d | [1 r :| [2 m | f :|") == [1, 2, 1, 3, 4, 3, 4]
+}
