@@ -20,3 +20,8 @@ test "every way to type a glottal stop or a long vowel is kept" {
   expect split("{stop}{vowel} fa-{stop}{vowel} i {stop}u-a {stop}")
     == ["{stop}{vowel}", "fa-", "{stop}{vowel}", "i", "{stop}u-", "a{stop}"]
 }
+
+test "any letter is sung but a modifier letter, which is what a glottal stop is" {
+  expect "aeiouāēīōūĀĒĪŌŪâfglmnpstvhkrFGL".chars.all(is_sung)
+  expect not "ʻʼ'‘’`\u{304}¯1,.!_- ".chars.any(is_sung)
+}
