@@ -24,5 +24,6 @@
 - Punctuation or a glottal stop that stands alone takes no note, and joins the syllable before it, or the first one in its line.
 - A verse's repeat signs and voice letters apply to whole lines. A chorus is typed in each verse.
 - A file that isn't UTF-8 is refused, since guessing its encoding could change a long vowel.
+- A line with a space before a combining mark, such as a macron, is refused, since the mark could end up on a short vowel.
 - A bar that's wider than the page is printed whole.
 - Only `compare` calls Python, and it doesn't read hymn.txt. It compares the bars as they're written, and names the first difference in each.

@@ -10,6 +10,14 @@ pub fn is_sung(char: Char) -> Bool {
   unicode.is_letter(char) and unicode.category(char) is not :modifier_letter
 }
 
+// Splitting drops the spaces, which could put such a mark on a vowel that was typed as short.
+pub fn has_loose_mark(line: Str) -> Bool {
+  chars = line.char_list()
+  any at in 1..chars.size {
+    chars[at - 1].is_space() and unicode.category(chars[at]) is :nonspacing_mark
+  }
+}
+
 fn ends_syllable(char: Char) -> Bool {
   char.is_space() or char is '_' | '-' | '\u{2010}'..='\u{2014}'
 }

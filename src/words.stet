@@ -111,6 +111,10 @@ fn read_line(line: TypedLine) -> Line {
     fail line.mistake("a line has to begin with a syllable")
   }
 
+  if syllables.has_loose_mark(text) {
+    fail line.mistake("there's a space before a long-vowel mark")
+  }
+
   Line { voices, syllables: syllables.split(text) }
 }
 

@@ -47,3 +47,9 @@ test "a bad line is refused" {
   expect refusal(heading + "a\n|: e") == "line 5: this |: has no :| of its own"
   expect refusal(heading + "a\u{1b}e") == "line 4: it has a control character"
 }
+
+test "a macron that stands alone doesn't lengthen the vowel before it" {
+  expect refusal(heading + each("ma \u{304} lo", "ma\u{a0}\u{304}", "ma \u{302}, lo"))
+    == "line 4: there's a space before a long-vowel mark"
+  expect sung_by(:bass, "ma\u{304} lo") == "ma\u{304} lo"
+}
