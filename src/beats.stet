@@ -42,8 +42,11 @@ fn fitting_bars(bars: [SungBar], meter: Meter) -> List<Bool> {
     } else if at == bars.size - 1 {
       // The last bar may leave out the pickup, whether it's the hymn's or its own repeat's.
       first_time = bars[..at].find_where(earlier => earlier.visit.index == sung.visit.index)
-      fitted_before = first_time is some(position) and fits[position]
-      fits.push(fitted_before or sung.bar.beats() == meter.beats - meter.pickup)
+      led_back = sung.bar.signs.ends_repeat
+        and first_time is some(position)
+        and fits[position]
+        and are_one_bar(sung.bar, bars[position + 1].bar, meter)
+      fits.push(led_back or sung.bar.beats() == meter.beats - meter.pickup)
     } else if are_one_bar(sung.bar, bars[at + 1].bar, meter) {
       fits.extend([true, true])
     } else {

@@ -50,3 +50,11 @@ test "a voice can't begin with a hold" {
   expect in_three(["0:-:d", "-:-:d"])
     == ["bar 1, alto: there's no note for - to hold (write 0 for a rest)"]
 }
+
+test "a short last bar is excused by its repeat only if it leaves out that repeat's pickup" {
+  expect in_three(["d:r |: m :|"]) == ["bar 2 (again), soprano: 1 beat where there should be 3"]
+  expect in_three(["s :|"], pickup: 1) == ["bar 1 (again), soprano: 1 beat where there should be 3"]
+  expect in_three(["|: d:r | [1 m :|"])
+    == ["bar 1 (again), soprano: 2 beats where there should be 3"]
+  expect in_three(["d:r:m |: s | d:- :|"]) == ["bar 2, soprano: 1 beat where there should be 3"]
+}
