@@ -1,6 +1,6 @@
 // Finds the bars whose beats don't fit the meter, or don't fit the other voices.
 import ./hymn { Misfit, Part, SungBar }
-import ./music { Bar }
+import ./music { Bar, length_of }
 import ./words { Meter }
 
 pub fn misfits(parts: [Part], meter: Meter) -> List<Misfit> {
@@ -27,6 +27,8 @@ fn are_one_bar(before: Bar, after: Bar, meter: Meter) -> Bool {
 fn fitting_bars(bars: [SungBar], meter: Meter) -> List<Bool> {
   claim result.size == bars.size
 
+  claim every at, fits in result { fits == fits_meter(bars, meter, at) }
+
   // No exception excuses a bar that's too long.
   claim every at, sung in bars {
     if result[at] { sung.bar.beats() <= meter.beats }
@@ -34,6 +36,10 @@ fn fitting_bars(bars: [SungBar], meter: Meter) -> List<Bool> {
 
   var fits = List<Bool>()
   while fits.size < bars.size {
+    invariant fits.size <= bars.size
+    invariant every past, fitted in fits { fitted == fits_meter(bars, meter, past) }
+    invariant not is_first_half(bars, meter, fits.size - 1)
+
     at = fits.size
     sung = bars[at]
     usual = usual_beats(meter, at)
@@ -99,4 +105,76 @@ fn wrong_turn(part: Part, lead: Part) -> Misfit? {
   last = part.bars.size - 1
   remaining = (lead.bars.size - part.bars.size).with_noun("bar", "bars")
   part.misfit(last, last, "ends {remaining} before {others}")
+}
+
+// Every bar has the meter's beats, but for the pickup, the halves of a divided bar and a last bar
+// that leaves out a pickup.
+spec fn fits_meter(bars: [SungBar], meter: Meter, at: Int) -> Bool {
+  is_whole(bars, meter, at)
+    or (at == bars.size - 1
+      and not (at == 0 and meter.pickup > 0)
+      and leaves_out_pickup(bars, meter, at))
+}
+
+spec fn is_whole(bars: [SungBar], meter: Meter, at: Int) -> Bool {
+  sung = bars.get(at) else return false
+  if at == 0 and meter.pickup > 0 { return length_of(sung.bar) == meter.pickup }
+  length_of(sung.bar) == meter.beats
+    or is_first_half(bars, meter, at)
+    or is_first_half(bars, meter, at - 1)
+}
+
+spec fn leaves_out_pickup(bars: [SungBar], meter: Meter, at: Int) -> Bool {
+  sung = bars.get(at) else return false
+  if length_of(sung.bar) == meter.beats - meter.pickup { return true }
+
+  // The first time through, a bar that closes a repeat is followed by that repeat's pickup.
+  first_time =
+    bars[..at].find_where(earlier => earlier.visit.index == sung.visit.index) else return false
+  sung.bar.signs.ends_repeat
+    and length_of(sung.bar) + length_of(bars[first_time + 1].bar) == meter.beats
+    and is_whole(bars, meter, first_time)
+}
+
+// The pickup is never half of a divided bar, and no bar is half of two.
+spec fn is_first_half(bars: [SungBar], meter: Meter, at: Int) -> Bool {
+  if not (0 <= at < bars.size - 1) or (at == 0 and meter.pickup > 0) { return false }
+  length_of(bars[at].bar) < meter.beats
+    and length_of(bars[at].bar) + length_of(bars[at + 1].bar) == meter.beats
+    and has_sign_between(bars[at].bar, bars[at + 1].bar)
+    and not is_first_half(bars, meter, at - 1)
+}
+
+spec fn has_sign_between(before: Bar, after: Bar) -> Bool {
+  before.signs.ends_repeat or after.signs.starts_repeat or after.signs.ending is not none
+}
+
+// The exceptions never put a voice off the beat. If all its bars fit, each plain bar line comes a
+// whole number of full bars after the pickup.
+pub proof fn downbeats_stay(bars: [SungBar], meter: Meter, at: Int) {
+  require 0 < at < bars.size
+  require every position in 0..bars.size { fits_meter(bars, meter, position) }
+  claim if not has_sign_between(bars[at - 1].bar, bars[at].bar) {
+    (bars[..at].sum(sung => length_of(sung.bar)) - meter.pickup) % meter.beats == 0
+  }
+
+  whole_bars_before(bars, meter, at)
+}
+
+proof fn whole_bars_before(bars: [SungBar], meter: Meter, at: Int) {
+  require 0 < at < bars.size
+  require every position in 0..bars.size { fits_meter(bars, meter, position) }
+  claim bars[..at].sum(sung => length_of(sung.bar))
+      + (if is_first_half(bars, meter, at - 1) { length_of(bars[at].bar) } else { 0 })
+    == meter.pickup + meter.beats * downbeats_before(bars, meter, at)
+
+  if at > 1 { whole_bars_before(bars, meter, at - 1) }
+}
+
+spec fn downbeats_before(bars: [SungBar], meter: Meter, at: Int) -> Int {
+  if at <= 1 {
+    return if meter.pickup > 0 { 0 } else { 1 }
+  }
+
+  downbeats_before(bars, meter, at - 1) + if is_first_half(bars, meter, at - 2) { 0 } else { 1 }
 }

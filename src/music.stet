@@ -49,4 +49,11 @@ pub fn Sound.written(self) -> Text {
   }
 }
 
-pub fn Bar.beats(self) -> Int { @marks.sum(mark => Int(mark.ticks)) / ticks_per_beat }
+pub fn Bar.beats(self) -> Int {
+  claim result == length_of(self)
+
+  @marks.sum(mark => Int(mark.ticks)) / ticks_per_beat
+}
+
+// A bar's length in whole beats.
+pub spec fn length_of(bar: Bar) -> Int { bar.marks.sum(mark => Int(mark.ticks)) / ticks_per_beat }
