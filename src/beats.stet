@@ -1,14 +1,25 @@
 // Finds the bars whose beats don't fit the meter, or don't fit the other voices.
-import ./hymn { Misfit, Part, SungBar }
+import ./hymn { Misfit, Part, SungBar, names }
 import ./music { Bar, length_of }
 import ./words { Meter }
 
 pub fn misfits(parts: [Part], meter: Meter) -> List<Misfit> {
+  claim names_bad_bars(result, parts, meter)
+
+  // Nothing is named exactly when every bar fits, and the voices stay together from start to end.
+  claim result.is_empty() == every part in parts {
+    not begins_with_hold(part)
+      and keeps_meter(part, meter)
+      and every other in parts { same_order(part, other) and same_lengths(part, other) }
+  }
+
   found = parts.filter_map(opening_hold) + wrong_lengths(parts, meter) + wrong_turns(parts)
   found.sorted_by(misfit => misfit.first)
 }
 
 fn opening_hold(part: Part) -> Misfit? {
+  claim (result is not none) == begins_with_hold(part)
+
   if part.bars[0].bar.marks[0].sound is not :hold { return none }
   part.misfit(0, 0, "there's no note for - to hold (write 0 for a rest)")
 }
@@ -63,12 +74,38 @@ fn fitting_bars(bars: [SungBar], meter: Meter) -> List<Bool> {
   fits
 }
 
+// For a position and the written bar that's sung there, a voice and the length that it gives it.
+type Choices = Map<(Int, Size), (music.Voice, Int)>
+
 fn wrong_lengths(parts: [Part], meter: Meter) -> List<Misfit> {
+  claim names_bad_bars(result, parts, meter)
+  claim result.is_empty() == all_lengths_fit(parts, meter)
+
   // Some bars have a choice of lengths. The first voice that fits the meter sets it for the others.
-  var found = List<Misfit>(), chosen = Map<(Int, Size), (music.Voice, Int)>()
-  for part in parts {
+  var found = List<Misfit>(), chosen = Choices()
+  for done, part in parts {
+    invariant names_bad_bars(found, parts[..done], meter)
+    invariant is_chosen_from(chosen, parts)
+    invariant if found.is_empty() {
+      all_follow(chosen, parts[..done], meter)
+    } else {
+      not all_lengths_fit(parts, meter)
+    }
+
     fits = fitting_bars(part.bars, meter)
     for at, sung in part.bars {
+      invariant names_bad_bars(found, parts[..done], meter)
+      invariant every past in 0..at {
+        fits[past] or any misfit in found { names(misfit, part, past) }
+      }
+
+      invariant is_chosen_from(chosen, parts)
+      invariant if found.is_empty() {
+        has_chosen(chosen, part, at) and all_follow(chosen, parts[..done], meter)
+      } else {
+        not all_lengths_fit(parts, meter)
+      }
+
       beats = sung.bar.beats()
       length = beats.with_noun("beat", "beats")
       if not fits[at] {
@@ -88,11 +125,17 @@ fn wrong_lengths(parts: [Part], meter: Meter) -> List<Misfit> {
 
 // Finds where each voice leaves the order of bars that most of the voices follow.
 fn wrong_turns(parts: [Part]) -> List<Misfit> {
+  claim result.is_empty() == every part in parts {
+    every other in parts { same_order(part, other) }
+  }
+
   lead = parts.min_by(part => parts.count(other => other.visits() != part.visits())) else return []
   parts.filter_map(part => wrong_turn(part, lead))
 }
 
 fn wrong_turn(part: Part, lead: Part) -> Misfit? {
+  claim (result is none) == same_order(part, lead)
+
   others = "the {lead.voice.name}"
   for at, sung in part.bars {
     theirs = lead.bars.get(at) else return part.misfit(at, at, "goes on after {others} has ended")
@@ -105,6 +148,64 @@ fn wrong_turn(part: Part, lead: Part) -> Misfit? {
   last = part.bars.size - 1
   remaining = (lead.bars.size - part.bars.size).with_noun("bar", "bars")
   part.misfit(last, last, "ends {remaining} before {others}")
+}
+
+spec fn names_bad_bars(found: [Misfit], parts: [Part], meter: Meter) -> Bool {
+  every part in parts {
+    every at in 0..part.bars.size {
+      fits_meter(part.bars, meter, at) or any misfit in found { names(misfit, part, at) }
+    }
+  }
+}
+
+spec fn begins_with_hold(part: Part) -> Bool {
+  part.bars.first() is some(sung) and sung.bar.marks.first() is some(mark) and mark.sound is :hold
+}
+
+spec fn keeps_meter(part: Part, meter: Meter) -> Bool {
+  every at in 0..part.bars.size { fits_meter(part.bars, meter, at) }
+}
+
+spec fn same_order(part: Part, other: Part) -> Bool {
+  part.bars.size == other.bars.size
+    and every at, sung in part.bars { sung.visit == other.bars[at].visit }
+}
+
+// Wherever the two are at the same written bar, they give it the same length.
+spec fn same_lengths(part: Part, other: Part) -> Bool {
+  every at in 0..min(part.bars.size, other.bars.size) {
+    part.bars[at].visit.index != other.bars[at].visit.index
+      or length_of(part.bars[at].bar) == length_of(other.bars[at].bar)
+  }
+}
+
+spec fn all_lengths_fit(parts: [Part], meter: Meter) -> Bool {
+  every part in parts {
+    keeps_meter(part, meter) and every other in parts { same_lengths(part, other) }
+  }
+}
+
+spec fn is_chosen_from(chosen: Choices, parts: [Part]) -> Bool {
+  every key, choice in chosen {
+    any part in parts {
+      0 <= key.0 < part.bars.size
+        and part.bars[key.0].visit.index == key.1
+        and length_of(part.bars[key.0].bar) == choice.1
+    }
+  }
+}
+
+spec fn all_follow(chosen: Choices, parts: [Part], meter: Meter) -> Bool {
+  every part in parts {
+    keeps_meter(part, meter) and has_chosen(chosen, part, part.bars.size)
+  }
+}
+
+spec fn has_chosen(chosen: Choices, part: Part, count: Int) -> Bool {
+  every at, sung in part.bars {
+    at >= count
+      or (chosen.get((at, sung.visit.index)) is some(choice) and choice.1 == length_of(sung.bar))
+  }
 }
 
 // Every bar has the meter's beats, but for the pickup, the halves of a divided bar and a last bar

@@ -36,7 +36,15 @@ pub fn Part.visits(self) -> List<Visit> { @bars.map(sung => sung.visit) }
 
 // Names the bars by their written numbers, so that they can be found in the voice's file.
 pub fn Part.misfit(self, first: Int, last: Int, reason: Str) -> Misfit {
+  claim result.first == first and result.last == last
+  claim result.message.contains(@voice.name) and result.message.contains(reason)
+
   from = @bars[first].visit.label()
   place = if first == last { "bar {from}" } else { "bars {from} to {@bars[last].visit.label()}" }
   Misfit { first, last, message: "{place}, {@voice.name}: {reason}" }
+}
+
+// Whether the misfit is in this voice's name, and takes in the bar at this position.
+pub spec fn names(misfit: Misfit, part: Part, position: Int) -> Bool {
+  misfit.first <= position <= misfit.last and misfit.message.contains(part.voice.name)
 }
