@@ -15,9 +15,9 @@ pub type Phrase { pub readonly placed: List<Placed>, pub readonly left_over: Lis
     if item.mark.sound is :note(_) { item.syllable is not none }
   }
 
-spec fn syllables_in(placed: [Placed]) -> [Text] { placed.filter_map(item => item.syllable) }
-spec fn words_of(phrase: Phrase) -> [Text] { syllables_in(phrase.placed) + phrase.left_over }
-spec fn marks_of(phrase: Phrase) -> [Mark] { phrase.placed.map(item => item.mark) }
+pub spec fn syllables_in(placed: [Placed]) -> [Text] { placed.filter_map(item => item.syllable) }
+pub spec fn words_of(phrase: Phrase) -> [Text] { syllables_in(phrase.placed) + phrase.left_over }
+pub spec fn marks_of(phrase: Phrase) -> [Mark] { phrase.placed.map(item => item.mark) }
 
 // Each line goes to its own phrase, so that a slip in one doesn't shift the rest of the verse. The
 // last phrase takes all the lines that remain, which for a voice with no breaths is the whole

@@ -1,6 +1,6 @@
 // One voice's bars with one verse's words under them, and the bars where those words don't fit.
 import ./fitting { Phrase, Placed }
-import ./hymn { Misfit, Part }
+import ./hymn { Misfit, Part, SungBar }
 import ./syllables
 import ./words { Verse }
 
@@ -13,8 +13,28 @@ pub fn Underlay.new(part: Part, verse: Verse) -> Underlay {
     }
   }
 
-  marks = part.bars.flat_map(sung => sung.bar.marks)
-  phrases = fitting.fit_verse(marks, verse.lines_for(part.voice))
+  // Each bar has its own notes.
+  claim result.bars.size == part.bars.size
+  claim every at, bar in result.bars { bar.map(item => item.mark) == part.bars[at].bar.marks }
+
+  // The phrases have all of the voice's syllables in order, and the bars have what they placed.
+  claim phrases_of(part, verse).flat_map(phrase => fitting.words_of(phrase))
+    == words.syllables_for(verse.lines, part.voice)
+  claim result.bars.flat_map(bar => bar)
+    == phrases_of(part, verse).flat_map(phrase => phrase.placed)
+
+  // The rest are quoted.
+  claim every phrase in phrases_of(part, verse) {
+    phrase.left_over.is_empty() or any misfit in result.misfits { quotes(misfit, part, phrase) }
+  }
+
+  // So where nothing is named, the whole verse is under the notes.
+  claim if result.misfits.is_empty() {
+    fitting.syllables_in(result.bars.flat_map(bar => bar))
+      == words.syllables_for(verse.lines, part.voice)
+  }
+
+  phrases = phrases_of(part, verse)
   placed = phrases.flat_map(phrase => phrase.placed)
 
   // `positions` has the position of each mark's bar.
@@ -22,7 +42,11 @@ pub fn Underlay.new(part: Part, verse: Verse) -> Underlay {
   for at, sung in part.bars { positions.grow_by(sung.bar.marks.size, at) }
 
   var misfits = List<Misfit>(), start = 0
-  for phrase in phrases {
+  for done, phrase in phrases {
+    invariant every earlier in phrases[..done] {
+      earlier.left_over.is_empty() or any misfit in misfits { quotes(misfit, part, earlier) }
+    }
+
     end = start + phrase.placed.size
     if miscount(part, verse, phrase, positions[start..end]) is some(misfit) { misfits.push(misfit) }
     start = end
@@ -33,7 +57,19 @@ pub fn Underlay.new(part: Part, verse: Verse) -> Underlay {
     misfits.push(part.misfit(positions[at], positions[at], reason))
   }
 
-  Underlay { bars: into_bars(placed, part.bars.map(sung => sung.bar.marks.size)), misfits }
+  bars = into_bars(placed, part.bars.map(sung => sung.bar.marks.size))
+  proof marks_in_order(phrases)
+  proof same_bars(bars, part.bars)
+  proof if misfits.is_empty() { all_placed(phrases) }
+  Underlay { bars, misfits }
+}
+
+fn phrases_of(part: Part, verse: Verse) -> List<Phrase> {
+  fitting.fit_verse(part.bars.flat_map(sung => sung.bar.marks), verse.lines_for(part.voice))
+}
+
+spec fn quotes(misfit: Misfit, part: Part, phrase: Phrase) -> Bool {
+  misfit.message.contains(part.voice.name) and misfit.message.contains(phrase.left_over.join(" "))
 }
 
 fn into_bars(placed: [Placed], sizes: [Size]) -> List<List<Placed>> {
@@ -56,6 +92,8 @@ fn into_bars(placed: [Placed], sizes: [Size]) -> List<List<Placed>> {
 // Names the bars where a phrase's notes or words run out. The slip itself may be anywhere in the
 // phrase, so the message also says where that began.
 fn miscount(part: Part, verse: Verse, phrase: Phrase, positions: [Int]) -> Misfit? {
+  claim phrase.left_over.is_empty() or (result is some(misfit) and quotes(misfit, part, phrase))
+
   var note_bars = List<Int>(), wordless_bars = List<Int>()
   for at, item in phrase.placed {
     if item.mark.sound is not :note(_) { continue }
@@ -99,4 +137,33 @@ fn carries_from_silence(placed: [Placed]) -> List<Int> {
   }
 
   found
+}
+
+proof fn marks_in_order(phrases: [Phrase]) {
+  claim phrases.flat_map(phrase => phrase.placed).map(item => item.mark)
+    == phrases.flat_map(phrase => fitting.marks_of(phrase))
+
+  if not phrases.is_empty() { marks_in_order(phrases[..phrases.size - 1]) }
+}
+
+proof fn all_placed(phrases: [Phrase]) {
+  require every phrase in phrases { phrase.left_over.is_empty() }
+  claim fitting.syllables_in(phrases.flat_map(phrase => phrase.placed))
+    == phrases.flat_map(phrase => fitting.words_of(phrase))
+
+  if not phrases.is_empty() { all_placed(phrases[..phrases.size - 1]) }
+}
+
+proof fn same_bars(bars: [List<Placed>], sung_bars: [SungBar]) {
+  require bars.size == sung_bars.size
+  require every at, bar in bars { bar.size == sung_bars[at].bar.marks.size }
+  require bars.flat_map(bar => bar).map(item => item.mark)
+    == sung_bars.flat_map(sung => sung.bar.marks)
+  claim every at, bar in bars { bar.map(item => item.mark) == sung_bars[at].bar.marks }
+
+  if bars.is_empty() { return }
+  last = bars.size - 1
+  prove bars[..last].flat_map(bar => bar).map(item => item.mark) + bars[last].map(item => item.mark)
+    == sung_bars[..last].flat_map(sung => sung.bar.marks) + sung_bars[last].bar.marks
+  same_bars(bars[..last], sung_bars[..last])
 }

@@ -17,7 +17,27 @@ pub data Words { heading: Heading, verses: List<Verse> }
 pub data BadWords { message: Text }
 
 pub fn Verse.lines_for(self, voice: Voice) -> List<List<Text>> {
+  claim result.flat_map(line => line) == syllables_for(@lines, voice)
+
+  proof picks_lines(@lines, voice)
   @lines.filter(line => line.voices.has(voice)).map(line => line.syllables)
+}
+
+// All that a voice has to sing of these lines, in order.
+pub spec fn syllables_for(lines: [Line], voice: Voice) -> [Text] {
+  last = lines.last() else return []
+  before = syllables_for(lines[..lines.size - 1], voice)
+  if last.voices.has(voice) { before + last.syllables } else { before }
+}
+
+proof fn picks_lines(lines: [Line], voice: Voice) {
+  claim lines
+      .filter(line => line.voices.has(voice))
+      .map(line => line.syllables)
+      .flat_map(line => line)
+    == syllables_for(lines, voice)
+
+  if not lines.is_empty() { picks_lines(lines[..lines.size - 1], voice) }
 }
 
 data TypedLine { number: Int, text: Text }
