@@ -1,0 +1,51 @@
+// The lemmas that carry what is proved of phrases over to bars.
+part of underlay
+
+proof fn names_both(
+  misfits: [Misfit],
+  part: Part,
+  front: [Placed],
+  back: [Placed],
+  positions: [Int],
+) {
+  require front.size + back.size <= positions.size
+  require names_wordless(misfits, part, front, positions)
+  require names_wordless(misfits, part, back, positions[front.size..front.size + back.size])
+  claim names_wordless(misfits, part, front + back, positions)
+}
+
+proof fn placed_on_notes(phrases: [Phrase], bars: [List<Placed>]) {
+  require bars.flat_map(bar => bar) == phrases.flat_map(phrase => phrase.placed)
+  claim every bar in bars { only_notes_sing(bar) }
+
+  prove only_notes_sing(phrases.flat_map(phrase => phrase.placed))
+}
+
+proof fn marks_in_order(phrases: [Phrase]) {
+  claim phrases.flat_map(phrase => phrase.placed).map(item => item.mark)
+    == phrases.flat_map(phrase => fitting.marks_of(phrase))
+
+  if not phrases.is_empty() { marks_in_order(phrases[..phrases.size - 1]) }
+}
+
+proof fn all_placed(phrases: [Phrase]) {
+  require every phrase in phrases { phrase.left_over.is_empty() }
+  claim fitting.syllables_in(phrases.flat_map(phrase => phrase.placed))
+    == phrases.flat_map(phrase => fitting.words_of(phrase))
+
+  if not phrases.is_empty() { all_placed(phrases[..phrases.size - 1]) }
+}
+
+proof fn same_bars(bars: [List<Placed>], sung_bars: [SungBar]) {
+  require bars.size == sung_bars.size
+  require every at, bar in bars { bar.size == sung_bars[at].bar.marks.size }
+  require bars.flat_map(bar => bar).map(item => item.mark)
+    == sung_bars.flat_map(sung => sung.bar.marks)
+  claim every at, bar in bars { bar.map(item => item.mark) == sung_bars[at].bar.marks }
+
+  if bars.is_empty() { return }
+  last = bars.size - 1
+  prove bars[..last].flat_map(bar => bar).map(item => item.mark) + bars[last].map(item => item.mark)
+    == sung_bars[..last].flat_map(sung => sung.bar.marks) + sung_bars[last].bar.marks
+  same_bars(bars[..last], sung_bars[..last])
+}
