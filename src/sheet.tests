@@ -1,32 +1,13 @@
 // Prints generated hymns, most of which don't fit, and reads the page back as a singer would.
+import ./drafts { Draft, Event, Rhythm, Syllable }
 import ./helpers
-import ./music { Sound }
+import ./music { Sound, Voice }
 import ./words
-
-// Each x stands for a sound. The onsets are in hundredths of a beat.
-table Rhythm | pattern: Str | onsets: Str {
-  whole      | "x"          | "0"
-  halves     | "x.x"        | "0 50"
-  thirds     | "x,x,x"      | "0 33 67"
-  early      | "x,x.x"      | "0 25 50"
-  late       | "x.x,x"      | "0 50 75"
-  quarters   | "x,x.x,x"    | "0 25 50 75"
-}
-
-table Syllable | typed: Str {
-  short        | "e"
-  long         | "mā-"
-  combined     | "lo\u{304}"
-  glottal      | "Faʻa-"
-  quoted       | "‘a\u{304}u,"
-}
 
 data Beat { rhythm: Rhythm, sounds: [Sound; 4] }
 type Beats = List<Beat> where 1 <= it.size <= 3
 type Tune = List<Beats> where 1 <= it.size <= 4
 type Lyric = List<Syllable> where it.size >= 1
-
-data Event { bar: Int, time: Int, sound: Sound }
 
 fn compose(tune: Tune) -> (Text, List<Event>) {
   var notation = "", events = List<Event>()
@@ -72,6 +53,20 @@ fn systems_in(text: Str) -> List<Text> {
   lines[3..].chunks(10).map(rows => rows.join("\n"))
 }
 
+// Notes share a column if they begin together, and otherwise the earlier is printed first.
+fn expect_in_time(everyone: [(Event, Token)]) {
+  in_order = everyone.sorted_by(((event, _)) => (event.bar, event.time))
+  for at in 1..in_order.size {
+    (event, token) = in_order[at - 1]
+    (next, its) = in_order[at]
+    if (event.bar, event.time) == (next.bar, next.time) {
+      expect (token.system, token.column) == (its.system, its.column)
+    } else {
+      expect (token.system, token.column) < (its.system, its.column)
+    }
+  }
+}
+
 test "the printed page keeps time and loses no syllable" (
   tunes: [Tune; 4],
   lyric: Lyric,
@@ -107,16 +102,56 @@ test "the printed page keeps time and loses no syllable" (
     }
   }
 
-  for (event, token) in everyone {
-    for (other, its) in everyone {
-      expect ((event.bar, event.time) < (other.bar, other.time))
-        == ((token.system, token.column) < (its.system, its.column))
-    }
-  }
+  expect_in_time(everyone)
 
   // Only a system of one bar may be wider than the page.
   for system in page {
     row = system.lines()[1]
     expect row.size <= width or row.count("|") == 2
+  }
+}
+
+fn sheet_of(draft: Draft, verse: Int, width: Int) -> Text? {
+  read_back = words.read_words(try draft.words())
+  scores = Voice.all.map(voice => draft.score(voice))
+  parts = helpers.parts_of(scores.map(score => score.notation[..]))
+  hymn = Hymn { heading: read_back.heading, parts, verses: read_back.verses }
+  Sheet(hymn, hymn.verses[verse - 1], width).text
+}
+
+test "each voice's own words are under its notes, through breaths, repeats and endings" (
+  draft: Draft,
+  width: u8,
+) {
+  for verse in 1..=drafts.verse_count {
+    text = sheet_of(draft, verse, width) else return
+    expect text.starts_with(
+      "{drafts.title}\nVerse {verse}, key Bb, {draft.beats} beats in a bar\n\n"
+    )
+
+    page = systems_in(text.replace(" -", "  "))
+    var everyone = List<(Event, Token)>()
+    for row, voice in Voice.all {
+      score = draft.score(voice)
+      notes = tokens(page, 1 + 2 * row, " |:.,SATB")
+      expect notes.map(note => note.text) == score.events.map(event => event.sound.written())
+      for at, event in score.events { everyone.push((event, notes[at])) }
+
+      var expected = List<Token>()
+      for phrase in draft.sung(voice, verse) {
+        for at, note in phrase.notes {
+          expected.push(Token { ..notes[note], text: phrase.syllables.get(at) else "?" })
+        }
+
+        if phrase.syllables.size > phrase.notes.size {
+          left_over = phrase.syllables[phrase.notes.size..].join(" ")
+          expect text.contains("{voice.name}: verse {verse} has no note for \"{left_over}\"")
+        }
+      }
+
+      expect tokens(page, 2 + 2 * row, " ") == expected
+    }
+
+    expect_in_time(everyone)
   }
 }
