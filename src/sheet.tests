@@ -1,5 +1,6 @@
 // Prints generated hymns, most of which don't fit, and reads the page back as a singer would.
 import ./drafts { Draft, Event, Rhythm, Syllable }
+import ./findings
 import ./helpers
 import ./music { Sound, Voice }
 import ./words
@@ -153,5 +154,47 @@ test "each voice's own words are under its notes, through breaths, repeats and e
     }
 
     expect_in_time(everyone)
+  }
+}
+
+// Reads what's over each bar, which runs from its bar line to the next.
+fn headings(page: [Text]) -> List<Text> {
+  var found = List<Text>()
+  for system in page {
+    rows = system.lines()
+    var start = 2
+    for bar in rows[1].trim_suffix("|")[3..].split('|') {
+      end = start + 1 + bar.size
+      found.push(rows[0].pad_end(end)[start..end].trim())
+      start = end
+    }
+  }
+
+  found
+}
+
+test "just the bars that don't fit get a !, and each reason names its bars and voice" (
+  draft: Draft,
+  width: u8,
+) {
+  scores = Voice.all.map(voice => draft.score(voice))
+  for verse in 1..=drafts.verse_count {
+    text = sheet_of(draft, verse, width) else return
+    expected = findings.expected(draft, verse)
+    named =
+      text.lines().filter_map(line => line.strip_prefix("! ")).map(line => "{line.cut(':').0}")
+    expect named.sorted() == expected.map(finding => finding.name).sorted()
+
+    printed = headings(systems_in(text))
+    expect printed.size == scores.map(score => score.turns.size).max()
+    for at, heading in printed {
+      var labels = List<Text>()
+      for score in scores {
+        if score.turns.get(at) is some(turn) { labels.push_unique(turn.label()) }
+      }
+
+      is_named = expected.any(finding => finding.first <= at <= finding.last)
+      expect heading == labels.join("/") + if is_named { " !" } else { "" }
+    }
   }
 }

@@ -1,0 +1,101 @@
+// Works out which bars of a generated hymn don't fit, by the rules in README.md and NOTES.md.
+import ./drafts { Draft, Score }
+import ./music { Voice }
+
+// The bars are places on the sheet, and `name` is how the finding's message begins.
+pub data Finding { first: Int, last: Int, name: Text }
+
+pub fn expected(draft: Draft, verse: Int) -> List<Finding> {
+  var found = List<Finding>()
+  for voice in Voice.all {
+    score = draft.score(voice)
+    for (first, last) in bad_beats(draft, voice).map(at => (at, at))
+        + bad_words(draft, voice, verse) {
+      from = score.turns[first].label()
+      place = if first == last {
+        "bar {from}"
+      } else {
+        "bars {from} to {score.turns[last].label()}"
+      }
+
+      found.push(Finding { first, last, name: "{place}, {voice.name}" })
+    }
+  }
+
+  found
+}
+
+fn bad_beats(draft: Draft, voice: Voice) -> List<Int> {
+  score = draft.score(voice)
+  var bad = List<Int>()
+  if score.events[0].sound is :hold { bad.push(0) }
+
+  scores = Voice.all.map(each => draft.score(each))
+  for at, turn in score.turns {
+    // The highest voice whose bar fits has the say on its length.
+    setter = scores.first_where(
+      other => other.turns.get(at)?.index == turn.index and fits(draft, other, at)
+    )
+    if not fits(draft, score, at)
+        or (setter is some(other) and beats_at(other, at) != beats_at(score, at)) {
+      bad.push(at)
+    }
+  }
+
+  (_, planned) = draft.plan()
+  if score.turns != planned {
+    var at = 0
+    while at < score.turns.size - 1 and score.turns[at] == planned[at] { at += 1 }
+    bad.push(at)
+  }
+
+  bad
+}
+
+fn beats_at(score: Score, at: Int) -> Int { score.bars[score.turns[at].index].beats }
+
+fn fits(draft: Draft, score: Score, at: Int) -> Bool {
+  pickup = draft.pickup_beats()
+  beats = beats_at(score, at)
+  if at == 0 and pickup > 0 { return beats == pickup }
+  if beats == draft.beats or is_continued(draft, score, at - 1) { return true }
+  if at < score.turns.size - 1 { return is_continued(draft, score, at) }
+  if beats + pickup == draft.beats { return true }
+
+  // A last bar that closes a repeat may leave out that repeat's pickup.
+  first_time =
+    score.turns.find(drafts.Turn { index: score.turns[at].index }) else panic("it's sung")
+  first_time < at
+    and fits(draft, score, first_time)
+    and beats + beats_at(score, first_time + 1) == draft.beats
+}
+
+// Whether this bar is the first half of one that a repeat sign divides.
+fn is_continued(draft: Draft, score: Score, at: Int) -> Bool {
+  if at < min(draft.pickup_beats(), 1) or is_continued(draft, score, at - 1) { return false }
+  (this, next) = (score.bars[score.turns[at].index], score.bars[score.turns[at + 1].index])
+  (this.closing != "" or next.opening != "| ") and this.beats + next.beats == draft.beats
+}
+
+fn bad_words(draft: Draft, voice: Voice, verse: Int) -> List<(Int, Int)> {
+  events = draft.score(voice).events
+  var bad = List<(Int, Int)>(), carries = List<Int>()
+  for phrase in draft.sung(voice, verse) {
+    bars = phrase.notes.map(note => events[note].bar)
+    last = bars.last() else 0
+    if phrase.syllables.size != bars.size {
+      bad.push((bars.get(phrase.syllables.size) else last, last))
+    }
+
+    for at, note in phrase.notes {
+      if phrase.syllables.get(at) is some(syllable) and syllable == "_" { carries.push(note) }
+    }
+  }
+
+  for at, event in events {
+    is_carry = event.sound is :carried(_) or carries.has(at)
+    if is_carry and not drafts.is_sounding(events[..at]) { bad.push((event.bar, event.bar)) }
+  }
+
+  bad
+}
