@@ -1,5 +1,8 @@
 // These tests run the real main, and the real Python, on a simulated machine.
 import server/scenarios { CommandResult, run_command, write_file }
+import ./drafts { Draft }
+import ./findings
+import ./music { Voice }
 import ./old_reader
 
 fn with_hymn(scene: fn()) {
@@ -141,5 +144,60 @@ test "a sheet shows what doesn't fit, and the voices meet again at the next bar"
 
         """,
     }
+  })
+}
+
+test "check and sheet name the same things, and exit alike" (draft: Draft) with scenarios {
+  typed = draft.words() else return
+  with_hymn(() => {
+    write_file("pese/hymn.txt", typed)
+    for voice in Voice.all {
+      write_file("pese/{voice.name}.txt", draft.score(voice).notation)
+    }
+
+    checked = run_command("check pese")
+    lines = checked.stdout.lines().map(line => "{line.trim_prefix("pese: ")}")
+    var shown = Set<Text>()
+    for verse in 1..=drafts.verse_count {
+      sheet = run_command("sheet pese --verse {verse}")
+      reasons =
+        sheet.stdout.lines().filter_map(line => line.strip_prefix("! ")).map(line => "{line}")
+      expect reasons.size == findings.expected(draft, verse).size
+      expect sheet.exit_code == if reasons.is_empty() { 0 } else { 1 }
+
+      // check names the beats once, and each sheet names them again.
+      expect reasons == lines.filter(
+        line => line.starts_with("bar")
+          and (line.contains(": verse {verse} ") or not line.contains(": verse "))
+      )
+      shown.extend(reasons)
+    }
+
+    expect Set.of(lines) == if shown.is_empty() { Set.of<Text>(["everything fits"]) } else { shown }
+    expect checked.exit_code == if shown.is_empty() { 0 } else { 1 }
+    expect run_command("sheet pese").exit_code == checked.exit_code
+  })
+}
+
+test "sheet exits with 1 if any verse that it prints doesn't fit" with scenarios {
+  with_hymn(() => {
+    write_file("pese/hymn.txt", "title: Pese\nbeats: 2\n\nA-lo\n\nʻIa mā-lō")
+    expect run_command("sheet pese").exit_code == 1
+    expect run_command("sheet pese --verse 2").exit_code == 0
+  })
+}
+
+test "check and sheet refuse the same hymns, and print no part of them" with scenarios {
+  (file, text, reason) = each(
+    ("alto.txt", "", "bar 1: there are no notes"),
+    ("alto.txt", "d : r | m :  ", "bar 2: a note is missing (write 0 for a rest)"),
+    ("bass.txt", "d.r.m", "bar 1: \"d.r.m\" doesn't divide a beat into halves, thirds or quarters"),
+    ("hymn.txt", "title: Pese\n\nA-lo-fa", "the heading has no beats"),
+  )
+  with_hymn(() => {
+    write_file("pese/{file}", text)
+    refusal = CommandResult { exit_code: 2, stderr: "pese: {file}: {reason}\n" }
+    expect run_command("check pese") == refusal
+    expect run_command("sheet pese") == refusal
   })
 }
