@@ -6,6 +6,10 @@ import ./reader
 // Returns a line for each bar that the readers disagree about. If both refuse the same bar, the
 // notation is at fault, and this fails with the reason.
 pub fn disagreements(notation: Str) -> List<Text> {
+  // The readers are said to agree exactly when both read it all, and find the same bars.
+  claim (succeeds and result.is_empty())
+    == (reader.read_bars(notation) returns bars and OldReader.read(notation) returned :bars(bars))
+
   reading = OldReader.read(notation)
   new_bars = reader.read_bars(notation) catch unreadable {
     if reading == :refused_at(unreadable.bar) { fail unreadable }

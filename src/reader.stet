@@ -21,6 +21,10 @@ pub fn Unreadable.message(self) -> Text {
 }
 
 pub fn read_bars(notation: Str) -> List<Bar> {
+  claim if succeeds {
+    every bar in result { is_whole_beats(bar.marks) }
+  }
+
   pieces = notation.trim_prefix("\u{feff}").trim_chars(spaces).split('|').list()
   var bars = List<Bar>()
   for at, piece in pieces {
@@ -36,6 +40,11 @@ pub fn read_bars(notation: Str) -> List<Bar> {
   bars
 }
 
+// `Bar.beats` rounds down, so it would miss part of a beat.
+spec fn is_whole_beats(marks: [Mark]) -> Bool {
+  not marks.is_empty() and marks.sum(mark => Int(mark.ticks)) % music.ticks_per_beat == 0
+}
+
 // Two bar lines count as one if they touch, or if one ends a line and the other begins the next.
 fn is_between_bars(piece: Str) -> Bool {
   piece.is_empty() or (piece.has('\n') and piece.trim_chars(spaces).is_empty())
@@ -43,6 +52,8 @@ fn is_between_bars(piece: Str) -> Bool {
 
 // A colon is a repeat sign only where it touches a bar line.
 fn read_bar(piece: Str, follows_line: Bool, precedes_line: Bool) -> Bar {
+  claim if succeeds { is_whole_beats(result.marks) }
+
   var text = piece
   starts_repeat = follows_line and text.starts_with(":")
   if starts_repeat { text = text.trim_prefix(":") }
@@ -62,6 +73,8 @@ fn cut_ending(text: Str) -> (Ending?, Str) {
 }
 
 fn read_beat(beat: Str) -> List<Mark> {
+  claim if succeeds { result.sum(mark => Int(mark.ticks)) == music.ticks_per_beat }
+
   in_full = beat.replace(".,", ".-,")
   lengths = note_lengths(in_full.bytes.filter(byte => dividers.has(byte)))
     else fail Mistake.bad_division(beat)

@@ -11,6 +11,11 @@ import ./music
 pub data Sheet { text: Text, misfits: List<Misfit> }
 
 pub fn Sheet.new(hymn: Hymn, verse: Verse, page_width: Int) -> Sheet {
+  // The sheet has every misfit of the beats and of each voice's words.
+  claim result.misfits
+    == beats.misfits(hymn.parts, hymn.heading.meter)
+      + hymn.parts.map(part => Underlay(part, verse)).flat_map(underlay => underlay.misfits)
+
   underlays = hymn.parts.map(part => Underlay(part, verse))
   word_misfits = underlays.flat_map(underlay => underlay.misfits)
   misfits = beats.misfits(hymn.parts, hymn.heading.meter) + word_misfits
