@@ -201,3 +201,17 @@ test "check and sheet refuse the same hymns, and print no part of them" with sce
     expect run_command("sheet pese") == refusal
   })
 }
+
+test "each long vowel and glottal stop is printed as it was typed" with scenarios {
+  stop = each("ʻ", "ʼ", "'", "‘", "’", "`")
+  vowels = each("āēīōū", "ĀĒĪŌŪ", "âêîôû", "a\u{304}e\u{304}i\u{304}o\u{304}u\u{304}")
+  word = "{stop}{vowels}{stop}"
+  with_hymn(() => {
+    lines = "{word}\n|: [SATB] {word}-{word} :|"
+    write_file("pese/hymn.txt", "title: {word}\nbeats: 2\n\n{lines}")
+    page = run_command("sheet pese").stdout.lines().map(line => line.words().list().join(" "))
+    expect page[0] == word
+    for row in [5, 7, 9, 11] { expect page[row] == "{word} {word}- {word}" }
+    expect run_command("check pese").stdout.count("has no note for \"{word}- {word}\"") == 4
+  })
+}

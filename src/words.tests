@@ -53,3 +53,10 @@ test "a macron that stands alone doesn't lengthen the vowel before it" {
     == "line 4: there's a space before a long-vowel mark"
   expect sung_by(:bass, "ma\u{304} lo") == "ma\u{304} lo"
 }
+
+test "a line that's accepted keeps every character but its spaces" (before: Char, after: Char) {
+  line = "{before}a{after}"
+  words = read_words(heading + line) catch _ { return }
+  expect words.verses[0].lines[0].syllables.join("").char_list()
+    == line.char_list().filter(char => not char.is_space())
+}
