@@ -58,3 +58,13 @@ test "a short last bar is excused by its repeat only if it leaves out that repea
     == ["bar 1 (again), soprano: 2 beats where there should be 3"]
   expect in_three(["d:r:m |: s | d:- :|"]) == ["bar 2, soprano: 1 beat where there should be 3"]
 }
+
+test "the order that most voices follow is right, or the highest voice's in a tie" {
+  (straight, repeated) = ("d:r:m | d:r:m", "d:r:m :|")
+  expect in_three([repeated, straight, straight, straight])
+    == ["bar 1 (again), soprano: the repeats differ, as the alto is at bar 2"]
+  expect in_three([straight, repeated, repeated, straight]) == [
+    "bar 1 (again), alto: the repeats differ, as the soprano is at bar 2",
+    "bar 1 (again), tenor: the repeats differ, as the soprano is at bar 2",
+  ]
+}

@@ -68,3 +68,11 @@ test "it's a difference if only one reader refuses" {
   expect disagreements("x")
     == ["the old reader reads it all, but the new one stops at bar 1: \"x\" isn't a note"]
 }
+
+test "a lost breath or note is named" {
+  OldReader.read.answer_next(:bars([Bar { marks: [Mark { sound: :rest }] }, Bar { marks: [] }]))
+  expect disagreements("0 / | 0") == [
+    "bar 1: note 1 is 0 for 12/12 of a beat to the old reader, and 0/ for 12/12 of a beat to the new one",
+    "bar 2: note 1 is missing to the old reader, and 0 for 12/12 of a beat to the new one",
+  ]
+}

@@ -215,3 +215,20 @@ test "each long vowel and glottal stop is printed as it was typed" with scenario
     expect run_command("check pese").stdout.count("has no note for \"{word}- {word}\"") == 4
   })
 }
+
+test "compare gives Python each voice's own notation" with scenarios {
+  with_hymn(() => {
+    write_file("pese/bass.txt", "d /")
+    expect run_command("compare pese").exit_code == 0
+    expect old_reader.OldReader.read.calls.map(call => call.args.notation)
+      == ["d : r | m : -", "s1 : l1._t1 | d : -", "0 : s.s | s : -", "d /"]
+  })
+}
+
+test "--width sets where the page breaks" with scenarios {
+  with_hymn(() => {
+    expect run_command("sheet pese --verse 2 --width 32").stdout.count("S |") == 1
+    expect run_command("sheet pese --verse 2 --width 31").stdout.count("S |") == 2
+    expect run_command("sheet pese --width 0").exit_code == 2
+  })
+}

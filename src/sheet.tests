@@ -198,3 +198,13 @@ test "just the bars that don't fit get a !, and each reason names its bars and v
     }
   }
 }
+
+test "punctuation shows where in the beat a note falls, and a dash that it goes on" {
+  read_back = words.read_words("title: Pese\nbeats: 2\n\ne")
+  parts = helpers.parts_of(["d,_r,_m : _d,_r._m,_f", "d : -", "0 : d"])
+  hymn = Hymn { heading: read_back.heading, parts, verses: read_back.verses }
+  rows = Sheet(hymn, hymn.verses[0], 80).text.lines()
+  expect rows[4] == "S |d ,_r ,_m :_d ,_r ._m ,_f |"
+  expect rows[6] == "A |d  -   -  :-   -   -   -  |"
+  expect rows[8] == "T |0         :d   -   -   -  |"
+}
