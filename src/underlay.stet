@@ -221,7 +221,18 @@ fn miscount(part: Part, verse: Verse, phrase: Phrase, positions: [Int]) -> Misfi
     ", in the phrase from bar {part.bars[begins].visit.label()}"
   }
 
-  part.misfit(first, ends, "verse {verse.number} {reason}{since}")
+  explanation = "verse {verse.number} {reason}{since}"
+  misfit = part.misfit(first, ends, explanation)
+
+  // The quotation is inside the reason, which is inside the message.
+  proof if not phrase.left_over.is_empty() {
+    contains_middle(reason, "has no note for \"", phrase.left_over.join(" "), "\"")
+    contains_middle(explanation, "verse {verse.number} ", reason, since)
+    contains_inner(explanation, reason, phrase.left_over.join(" "))
+    contains_inner(misfit.message, explanation, phrase.left_over.join(" "))
+  }
+
+  misfit
 }
 
 // Finds the marks where an underscore, in the notes or the words, follows a rest or nothing at all.

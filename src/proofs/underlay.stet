@@ -49,3 +49,15 @@ proof fn same_bars(bars: [List<Placed>], sung_bars: [SungBar]) {
     == sung_bars[..last].flat_map(sung => sung.bar.marks) + sung_bars[last].bar.marks
   same_bars(bars[..last], sung_bars[..last])
 }
+
+proof fn contains_inner(outer: [u8], middle: [u8], inner: [u8]) {
+  require outer.contains(middle), middle.contains(inner)
+  claim outer.contains(inner)
+}
+
+proof fn contains_middle(whole: [u8], before: [u8], middle: [u8], after: [u8]) {
+  require whole == before + middle + after
+  claim whole.contains(middle)
+
+  prove appears_at(whole, middle, before.size)
+}
