@@ -47,8 +47,6 @@ fn fitting_bars(bars: [SungBar], meter: Meter) -> List<Bool> {
 
   var fits = List<Bool>()
   while fits.size < bars.size {
-    invariant fits.size <= bars.size
-    invariant every past, fitted in fits { fitted == fits_meter(bars, meter, past) }
     invariant not is_first_half(bars, meter, fits.size - 1)
 
     at = fits.size

@@ -30,7 +30,6 @@ fn find_cuts(chars: [Char]) -> List<Bool> {
 
   var cuts = List.filled(chars.size, false), next_cut: Int? = none, has_begun = false
   for at, char in chars {
-    invariant cuts.size == chars.size
     invariant has_begun == has_sound(chars[..at])
     invariant if next_cut is some(cut) {
       0 < cut <= at

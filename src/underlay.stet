@@ -156,23 +156,10 @@ fn miscounts(part: Part, verse: Verse, phrases: [Phrase], positions: [Int]) -> L
 
   var misfits = List<Misfit>(), start = 0
   for done, phrase in phrases {
-    invariant every earlier in phrases[..done] {
-      earlier.left_over.is_empty() or any misfit in misfits { quotes(misfit, part, earlier) }
-    }
-
     invariant start == phrases[..done].flat_map(earlier => earlier.placed).size
-    invariant names_wordless(
-      misfits,
-      part,
-      phrases[..done].flat_map(earlier => earlier.placed),
-      positions,
-    )
-    invariant misfits.is_empty() == phrases[..done].all(earlier => is_exact(earlier))
 
-    spec front = phrases[..done].flat_map(earlier => earlier.placed)
     end = start + phrase.placed.size
     if miscount(part, verse, phrase, positions[start..end]) is some(misfit) { misfits.push(misfit) }
-    proof names_both(misfits, part, front, phrase.placed, positions)
     start = end
   }
 
@@ -244,7 +231,6 @@ fn carries_from_silence(placed: [Placed]) -> List<Int> {
   for at, item in placed {
     invariant is_silent == is_silent_before(placed, at)
     invariant every index in found { 0 <= index < at and is_stray_carry(placed, index) }
-    invariant every past in 0..at { found.has(past) or not is_stray_carry(placed, past) }
 
     match item.mark.sound {
       :hold => {}

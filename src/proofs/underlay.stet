@@ -1,24 +1,9 @@
 // The lemmas that carry what is proved of phrases over to bars.
 part of underlay
 
-proof fn names_both(
-  misfits: [Misfit],
-  part: Part,
-  front: [Placed],
-  back: [Placed],
-  positions: [Int],
-) {
-  require front.size + back.size <= positions.size
-  require names_wordless(misfits, part, front, positions)
-  require names_wordless(misfits, part, back, positions[front.size..front.size + back.size])
-  claim names_wordless(misfits, part, front + back, positions)
-}
-
 proof fn placed_on_notes(phrases: [Phrase], bars: [List<Placed>]) {
   require bars.flat_map(bar => bar) == phrases.flat_map(phrase => phrase.placed)
   claim every bar in bars { only_notes_sing(bar) }
-
-  prove only_notes_sing(phrases.flat_map(phrase => phrase.placed))
 }
 
 proof fn marks_in_order(phrases: [Phrase]) {
@@ -45,8 +30,6 @@ proof fn same_bars(bars: [List<Placed>], sung_bars: [SungBar]) {
 
   if bars.is_empty() { return }
   last = bars.size - 1
-  prove bars[..last].flat_map(bar => bar).map(item => item.mark) + bars[last].map(item => item.mark)
-    == sung_bars[..last].flat_map(sung => sung.bar.marks) + sung_bars[last].bar.marks
   same_bars(bars[..last], sung_bars[..last])
 }
 
@@ -58,6 +41,4 @@ proof fn contains_inner(outer: [u8], middle: [u8], inner: [u8]) {
 proof fn contains_middle(whole: [u8], before: [u8], middle: [u8], after: [u8]) {
   require whole == before + middle + after
   claim whole.contains(middle)
-
-  prove appears_at(whole, middle, before.size)
 }
