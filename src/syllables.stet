@@ -90,7 +90,7 @@ pub fn split(line: Str) -> List<Text> {
 
     prove unspaced_count(chars, at + 1)
       == unspaced_count(chars, at) + if char.is_space() { 0 } else { 1 }
-    prove not (cuts[at] and char.is_space())
+    proof no_space_begins(chars, at)
     prove spelling(syllables + [syllable]).size == unspaced_count(chars, at)
     prove ends_of(syllables + [syllable]) == ends_of(syllables) + [unspaced_count(chars, at)]
     if cuts[at] { syllables.push(replace(edit syllable, "")) }
@@ -140,6 +140,13 @@ spec fn belong_together(before: Char, after: Char) -> Bool {
   opaque
   (unicode.is_letter(before) and (after == '\u{304}' or is_glottal_stop(after)))
     or (is_glottal_stop(before) and unicode.is_letter(after))
+}
+
+proof fn no_space_begins(chars: [Char], at: Int) {
+  require 0 <= at < chars.size
+  claim not (chars[at].is_space() and begins_syllable(chars, at))
+
+  prove not (chars[at].is_space() and is_sung(chars[at]))
 }
 
 proof fn no_divider_belongs(chars: [Char]) {
