@@ -60,3 +60,8 @@ test "a line that's accepted keeps every character but its spaces" (before: Char
   expect words.verses[0].lines[0].syllables.join("").char_list()
     == line.char_list().filter(char => not char.is_space())
 }
+
+test "a repeat that's closed on each group's line doesn't reorder the lower voices' words" {
+  expect refusal(heading + "|: A-le-lu-ia\n[SA] ʻIa pe-pe-se :|\n[TB] Pe-pe-se :|")
+    == "line 6: this :| needs a |: of its own, since the last :| ended a repeat for every voice"
+}
