@@ -65,3 +65,44 @@ test "a repeat that's closed on each group's line doesn't reorder the lower voic
   expect refusal(heading + "|: A-le-lu-ia\n[SA] ʻIa pe-pe-se :|\n[TB] Pe-pe-se :|")
     == "line 6: this :| needs a |: of its own, since the last :| ended a repeat for every voice"
 }
+
+data SignedLine { letters: Str, opens: Bool, closes: Bool }
+
+fn each_signed_line() -> SignedLine {
+  SignedLine {
+    letters: each("SA", "TB", "SATB"),
+    opens: each(false, true),
+    closes: each(false, true),
+  }
+}
+
+test "at a :| on its line, a voice goes back to the last |: or its own last :|" {
+  lines = List.filled_by(3, _ => each_signed_line())
+  var verse = "", signs = ""
+  for at, line in lines {
+    (opening, closing) = (if line.opens { "|:" } else { "" }, if line.closes { ":|" } else { "" })
+    verse.add("{opening} [{line.letters}] a{at} {closing}\n")
+    signs.add("{opening}{closing}")
+  }
+
+  // A verse may be refused only if a sign is without its partner.
+  words = read_words(heading + verse) catch _ {
+    expect signs.replace("|::|", "") != ""
+    return
+  }
+
+  for voice in Voice.all {
+    sung = words.verses[0].lines_for(voice).flat_map(line => line)
+    var section = List<Text>()
+    for at, line in lines {
+      if line.opens { section.clear() }
+      if not line.letters.contains(voice.letter) { continue }
+      section.push("a{at}")
+      if line.closes {
+        reached = sung.find("a{at}") else panic("every line is sung")
+        expect sung[reached + 1..].first_items(section.size) == section
+        section.clear()
+      }
+    }
+  }
+}
