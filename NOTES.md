@@ -24,6 +24,7 @@
 - A phrase that's all rests uses up no line of the words.
 - Punctuation or a glottal stop that stands alone takes no note, and joins the syllable before it, or the first one in its line.
 - A verse's repeat signs and voice letters apply to whole lines. A chorus is typed in each verse.
+- In a verse, a `:|` with no `|:` goes back to the last `:|` or the start. It's refused if that last `:|` is on a line that one of its voices doesn't sing.
 - A file that isn't UTF-8 is refused, since guessing its encoding could change a long vowel.
 - A line with a space before a combining mark, such as a macron, is refused, since the mark could end up on a short vowel.
 - A bar that's wider than the page is printed whole.

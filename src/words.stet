@@ -115,7 +115,27 @@ fn read_verse(number: Int, typed: [TypedLine]) -> Verse {
   })
 
   visits = repeats.unfold(signs) catch e { fail typed[e.index].mistake(e.mistake.message) }
+  if find_unclear_repeat(lines, signs) is some(at) {
+    fail typed[at].mistake(
+      "this :| needs a |: of its own, since the last :| ended a repeat for every voice"
+    )
+  }
+
   Verse { number, lines: visits.map(visit => lines[visit.index]) }
+}
+
+// Finds a :| that would go back to the :| before it, for a voice that didn't sing that line. The
+// writer may well have meant the two to end the same repeat.
+fn find_unclear_repeat(lines: [Line], signs: [Signs]) -> Int? {
+  var know_the_way: [Voice] = Voice.all
+  for at, line in lines {
+    if signs[at].starts_repeat { know_the_way = Voice.all }
+    if not signs[at].ends_repeat { continue }
+    if line.voices.any(voice => not know_the_way.has(voice)) { return at }
+    know_the_way = line.voices
+  }
+
+  none
 }
 
 const sign_chars = ascii_set("|[]")
