@@ -111,3 +111,27 @@ test "a glottal stop that stands alone doesn't move to the word before" {
   expect refusal(heading + "le ʻ a-va")
     == "line 4: a glottal stop or a long-vowel mark stands apart from its letter"
 }
+
+fn each_neighbor() -> Str { each("", "a", " ", "-", "_", ",") }
+
+test "a glottal stop or a long-vowel mark stays with a sound of its own word" {
+  mark: Str = each("ʻ", "ʼ", "'", "‘", "’", "`", "\u{304}", "¯", "ˉ", "^")
+  line = "{each_neighbor()}{each_neighbor()}{mark}{each_neighbor()}{each_neighbor()}"
+
+  // A line that begins with a letter isn't refused for a mark that's against one.
+  words = read_words(heading + line) catch _ {
+    is_attached = line.contains("a{mark}") or (line.contains("{mark}a") and mark != "\u{304}")
+    expect not (line.starts_with("a") and is_attached)
+    return
+  }
+
+  // From the mark to its syllable's letter or underscore, the text is just as it was typed.
+  syllable = words.verses[0].lines[0].syllables.first_where(text => text.contains(mark))
+    else panic("the mark is kept")
+  chars = syllable.char_list()
+  at = chars.find(mark.char_list()[0]) else panic("the mark is kept")
+  sound = chars[..at].find_last_where(char => char is 'a' | '_')
+    else chars.find_where(char => char is 'a' | '_')
+    else panic("a syllable has a sound")
+  expect line.contains(chars[min(at, sound)..=max(at, sound)].map(char => "{char}").join(""))
+}
