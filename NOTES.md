@@ -22,10 +22,10 @@
 - If the voices' repeats or lengths differ, the order that most of them follow is taken as right, and the highest voice's in a tie.
 - A `_` straight after a rest, and a `-` that begins a voice, are named as not fitting.
 - A phrase that's all rests uses up no line of the words.
-- Punctuation or a glottal stop that stands alone takes no note, and joins the syllable before it, or the first one in its line.
+- Punctuation that stands alone takes no note, and joins the syllable before it, or the first one in its line.
 - A verse's repeat signs and voice letters apply to whole lines. A chorus is typed in each verse.
 - In a verse, a `:|` with no `|:` goes back to the last `:|` or the start. It's refused if that last `:|` is on a line that one of its voices doesn't sing.
 - A file that isn't UTF-8 is refused, since guessing its encoding could change a long vowel.
-- A line with a space before a combining mark, such as a macron, is refused, since the mark could end up on a short vowel.
+- A line is refused if a space parts a glottal stop or a long-vowel mark from its letter, as in `le ʻ a-va`, since the mark could end up on another word. A single quote counts as a glottal stop.
 - A bar that's wider than the page is printed whole.
 - Only `compare` calls Python, and it doesn't read hymn.txt. It compares the bars as they're written, and names the first difference in each.

@@ -10,12 +10,23 @@ pub fn is_sung(char: Char) -> Bool {
   unicode.is_letter(char) and unicode.category(char) is not :modifier_letter
 }
 
-// Splitting drops the spaces, which could put such a mark on a vowel that was typed as short.
+// Splitting drops the spaces, so a mark that's apart from its letter could end up on another word.
 pub fn has_loose_mark(line: Str) -> Bool {
-  chars = line.char_list()
-  any at in 1..chars.size {
-    chars[at - 1].is_space() and unicode.category(chars[at]) is :nonspacing_mark
-  }
+  unicode.words(line).any(word => {
+    pieces = unicode.split_where(word.cut('_').0, ends_syllable)
+    sung_from = pieces.find_where(piece => piece.chars.any(is_sung)) else pieces.size
+    pieces[..sung_from].any(piece => piece.chars.any(is_mark)) or begins_with_combining_mark(word)
+  })
+}
+
+// Whether this could stand for a glottal stop or a long vowel. People type quotes for the first.
+fn is_mark(char: Char) -> Bool {
+  char is '\'' | '‘' | '’'
+    or unicode.category(char) is :modifier_letter | :modifier_symbol | :nonspacing_mark
+}
+
+fn begins_with_combining_mark(word: Str) -> Bool {
+  word.chars.first() is some(char) and unicode.category(char) is :nonspacing_mark
 }
 
 fn ends_syllable(char: Char) -> Bool {

@@ -152,7 +152,7 @@ fn read_line(line: TypedLine) -> Line {
   }
 
   if syllables.has_loose_mark(text) {
-    fail line.mistake("there's a space before a long-vowel mark")
+    fail line.mistake("a glottal stop or a long-vowel mark stands apart from its letter")
   }
 
   Line { voices, syllables: syllables.split(text) }

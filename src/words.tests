@@ -50,7 +50,7 @@ test "a bad line is refused" {
 
 test "a macron that stands alone doesn't lengthen the vowel before it" {
   expect refusal(heading + each("ma \u{304} lo", "ma\u{a0}\u{304}", "ma \u{302}, lo"))
-    == "line 4: there's a space before a long-vowel mark"
+    == "line 4: a glottal stop or a long-vowel mark stands apart from its letter"
   expect sung_by(:bass, "ma\u{304} lo") == "ma\u{304} lo"
 }
 
