@@ -68,3 +68,9 @@ test "the order that most voices follow is right, or the highest voice's in a ti
     "bar 1 (again), tenor: the repeats differ, as the soprano is at bar 2",
   ]
 }
+
+test "a soprano whose bar differs from the other three is the one who's named" {
+  short = "s | d:-"
+  expect in_three(["s | d:-:-", short, short, short], pickup: 1)
+    == ["bar 2, soprano: 3 beats where the alto has 2"]
+}
