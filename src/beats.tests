@@ -1,4 +1,6 @@
+import ./drafts { Draft, PlannedBar }
 import ./helpers
+import ./music { Voice }
 
 fn in_three(notations: [Str], pickup: Int = 0) -> List<Text> {
   misfits(helpers.parts_of(notations), Meter { beats: 3, pickup }).map(misfit => misfit.message)
@@ -73,4 +75,37 @@ test "a soprano whose bar differs from the other three is the one who's named" {
   short = "s | d:-"
   expect in_three(["s | d:-:-", short, short, short], pickup: 1)
     == ["bar 2, soprano: 3 beats where the alto has 2"]
+}
+
+fn type_out(bars: [PlannedBar]) -> Text {
+  bars.map(bar => "{bar.opening}d{":r".repeat(bar.beats - 1)} {bar.closing}").join("")
+}
+
+// Three voices sing the draft's bars, and the odd one has its own.
+fn with_odd_voice(draft: Draft, odd: Voice, own_bars: [PlannedBar]) -> List<Misfit> {
+  (right, own) = (type_out(draft.plan().0), type_out(own_bars))
+  parts = helpers.parts_of(Voice.all.map(voice => if voice == odd { own[..] } else { right[..] }))
+  misfits(parts, Meter { beats: draft.beats, pickup: draft.pickup_beats() })
+}
+
+test "a voice that differs from the other three is the only one named" (draft: Draft) {
+  (planned, _) = draft.plan()
+  for odd in Voice.all {
+    for at in 0..planned.size {
+      // A bar gets a new length, and the next may make up for it, as if a bar line had moved.
+      for beats in 1..=draft.beats + 1 {
+        for makes_up in [false, true] {
+          var bars = copy planned
+          bars[at].beats = beats
+          if makes_up and edit bars.get(at + 1) is some(next) {
+            next.beats = max(next.beats + planned[at].beats - beats, 1)
+          }
+
+          found = with_odd_voice(draft, odd, bars)
+          expect found.is_empty() == (bars == planned)
+          for misfit in found { expect misfit.message.contains(", {odd.name}: ") }
+        }
+      }
+    }
+  }
 }
