@@ -19,7 +19,7 @@
 - Bars are numbered from 1 as they're written, so a pickup and each half of a divided bar have numbers. A bad bar inside a repeat is named each time that it's sung.
 - A first ending needs no second. But a bar that's divided by the jump past it is excused only if `[2` marks its second half.
 - After a bar of the wrong length, the voices start level again at the next bar line.
-- If the voices' repeats or lengths differ, the order that most of them follow is taken as right, and the highest voice's in a tie.
+- If the voices differ in their repeats, their number of bars or a bar's length, most of them are taken as right, and the highest voice in a tie.
 - A `_` straight after a rest, and a `-` that begins a voice, are named as not fitting.
 - A phrase that's all rests uses up no line of the words.
 - Punctuation that stands alone takes no note, and joins the syllable before it, or the first one in its line.

@@ -1,6 +1,6 @@
 // Finds the bars whose beats don't fit the meter, or don't fit the other voices.
 import ./hymn { Misfit, Part, SungBar, names }
-import ./music { Bar, length_of }
+import ./music { Bar, Voice, length_of }
 import ./words { Meter }
 
 pub fn misfits(parts: [Part], meter: Meter) -> List<Misfit> {
@@ -72,53 +72,74 @@ fn fitting_bars(bars: [SungBar], meter: Meter) -> List<Bool> {
   fits
 }
 
-// For a position and the written bar that's sung there, a voice and the length that it gives it.
-type Choices = Map<(Int, Size), (music.Voice, Int)>
-
 fn wrong_lengths(parts: [Part], meter: Meter) -> List<Misfit> {
   claim names_bad_bars(result, parts, meter)
   claim result.is_empty() == all_lengths_fit(parts, meter)
 
-  // Some bars have a choice of lengths. The first voice that fits the meter sets it for the others.
-  var found = List<Misfit>(), chosen = Choices()
-  for done, part in parts {
-    invariant names_bad_bars(found, parts[..done], meter)
-    invariant is_chosen_from(chosen, parts)
+  fits = parts.map(part => fitting_bars(part.bars, meter))
+  var found = List<Misfit>()
+  for row, part in parts {
+    invariant names_bad_bars(found, parts[..row], meter)
     invariant if found.is_empty() {
-      all_follow(chosen, parts[..done], meter)
+      every earlier in parts[..row] {
+        keeps_meter(earlier, meter) and agrees(parts, fits, earlier, earlier.bars.size)
+      }
     } else {
       not all_lengths_fit(parts, meter)
     }
 
-    fits = fitting_bars(part.bars, meter)
+    spec before = found
     for at, sung in part.bars {
-      invariant names_bad_bars(found, parts[..done], meter)
+      invariant names_bad_bars(found, parts[..row], meter)
       invariant every past in 0..at {
-        fits[past] or any misfit in found { names(misfit, part, past) }
+        fits[row][past] or any misfit in found { names(misfit, part, past) }
       }
 
-      invariant is_chosen_from(chosen, parts)
       invariant if found.is_empty() {
-        has_chosen(chosen, part, at) and all_follow(chosen, parts[..done], meter)
+        before.is_empty() and agrees(parts, fits, part, at)
       } else {
         not all_lengths_fit(parts, meter)
       }
 
       beats = sung.bar.beats()
       length = beats.with_noun("beat", "beats")
-      if not fits[at] {
+      agreed = agreed_length(parts, fits, at, sung.visit.index)
+      if not fits[row][at] {
         found.push(part.misfit(at, at, "{length} where there should be {usual_beats(meter, at)}"))
-        continue
-      }
-
-      (voice, theirs) = chosen.get_or_insert((at, sung.visit.index), (part.voice, beats))
-      if beats != theirs {
-        found.push(part.misfit(at, at, "{length} where the {voice.name} has {theirs}"))
+      } else if agreed is some(theirs) and beats != theirs.beats {
+        found.push(part.misfit(at, at, "{length} where the {theirs.voice.name} has {theirs.beats}"))
       }
     }
   }
 
   found
+}
+
+data BarLength { voice: Voice, beats: Int }
+
+// Some bars have a choice of lengths. Of the voices that are at this written bar and fit the meter
+// there, most are taken as right, or the highest in a tie.
+fn agreed_length(parts: [Part], fits: [List<Bool>], at: Int, written: Size) -> BarLength? {
+  claim result is not none or every row, part in parts {
+    length_at(part, at, written) is none or fits.get(row)?.get(at) != true
+  }
+
+  claim if result is some(agreed) {
+    any part in parts { length_at(part, at, written) == agreed.beats }
+  }
+
+  var lengths = List<BarLength>()
+  for row, part in parts {
+    invariant every length in lengths {
+      any other in parts { length_at(other, at, written) == length.beats }
+    }
+
+    if part.bars.get(at) is some(sung) and sung.visit.index == written and fits[row][at] {
+      lengths.push(BarLength { voice: part.voice, beats: sung.bar.beats() })
+    }
+  }
+
+  lengths.min_by(length => lengths.count(other => other.beats != length.beats))
 }
 
 // Finds where each voice leaves the order of bars that most of the voices follow.
@@ -183,26 +204,15 @@ spec fn all_lengths_fit(parts: [Part], meter: Meter) -> Bool {
   }
 }
 
-spec fn is_chosen_from(chosen: Choices, parts: [Part]) -> Bool {
-  every key, choice in chosen {
-    any part in parts {
-      0 <= key.0 < part.bars.size
-        and part.bars[key.0].visit.index == key.1
-        and length_of(part.bars[key.0].bar) == choice.1
-    }
-  }
+spec fn length_at(part: Part, at: Int, written: Size) -> Int? {
+  sung = try part.bars.get(at)
+  if sung.visit.index == written { length_of(sung.bar) } else { none }
 }
 
-spec fn all_follow(chosen: Choices, parts: [Part], meter: Meter) -> Bool {
-  every part in parts {
-    keeps_meter(part, meter) and has_chosen(chosen, part, part.bars.size)
-  }
-}
-
-spec fn has_chosen(chosen: Choices, part: Part, count: Int) -> Bool {
+// Whether the voice's first `count` bars have the agreed lengths.
+spec fn agrees(parts: [Part], fits: [List<Bool>], part: Part, count: Int) -> Bool {
   every at, sung in part.bars {
-    at >= count
-      or (chosen.get((at, sung.visit.index)) is some(choice) and choice.1 == length_of(sung.bar))
+    at >= count or agreed_length(parts, fits, at, sung.visit.index)?.beats == length_of(sung.bar)
   }
 }
 

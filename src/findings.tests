@@ -32,14 +32,13 @@ fn bad_beats(draft: Draft, voice: Voice) -> List<Int> {
 
   scores = Voice.all.map(each => draft.score(each))
   for at, turn in score.turns {
-    // The highest voice whose bar fits has the say on its length.
-    setter = scores.first_where(
-      other => other.turns.get(at)?.index == turn.index and fits(draft, other, at)
-    )
-    if not fits(draft, score, at)
-        or (setter is some(other) and beats_at(other, at) != beats_at(score, at)) {
-      bad.push(at)
-    }
+    // Of the voices whose bar fits, most have the say on its length, or the highest in a tie.
+    lengths = scores
+      .filter(other => other.turns.get(at)?.index == turn.index and fits(draft, other, at))
+      .map(other => beats_at(other, at))
+    most = lengths.map(length => lengths.count(other => other == length)).max()
+    agreed = lengths.first_where(length => lengths.count(other => other == length) == most)
+    if not fits(draft, score, at) or agreed != beats_at(score, at) { bad.push(at) }
   }
 
   (_, planned) = draft.plan()
