@@ -109,3 +109,12 @@ test "a voice that differs from the other three is the only one named" (draft: D
     }
   }
 }
+
+test "a bar that's meant to be short isn't told to be a full one" {
+  expect in_three(["s | d", "s | d:-"], pickup: 1)
+    == ["bar 2, soprano: 1 beat where there should be 2"]
+  expect in_three(["d |: s | d:- :|", "d:- |: s | d:- :|"]) == [
+    "bar 1, soprano: 1 beat where there should be 2",
+    "bar 2, soprano: 1 beat, and nothing across a repeat sign makes it up to 3",
+  ]
+}
