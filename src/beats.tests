@@ -88,8 +88,10 @@ fn with_odd_voice(draft: Draft, odd: Voice, own_bars: [PlannedBar]) -> List<Misf
   misfits(parts, Meter { beats: draft.beats, pickup: draft.pickup_beats() })
 }
 
-test "a voice that differs from the other three is the only one named" (draft: Draft) {
-  (planned, _) = draft.plan()
+test "a voice that differs from the other three is the only one named, with their length" (
+  draft: Draft,
+) {
+  (planned, turns) = draft.plan()
   for odd in Voice.all {
     for at in 0..planned.size {
       // A bar gets a new length, and the next may make up for it, as if a bar line had moved.
@@ -103,7 +105,14 @@ test "a voice that differs from the other three is the only one named" (draft: D
 
           found = with_odd_voice(draft, odd, bars)
           expect found.is_empty() == (bars == planned)
-          for misfit in found { expect misfit.message.contains(", {odd.name}: ") }
+          for misfit in found {
+            expect misfit.message.contains(", {odd.name}: ")
+
+            // A bar is told the right length, unless it has that already.
+            index = turns[misfit.first].index
+            asked = misfit.message.cut_text(" where ").1?.words().last()?.to_int()
+            expect asked == if bars[index] == planned[index] { none } else { planned[index].beats }
+          }
         }
       }
     }
