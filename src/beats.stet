@@ -105,7 +105,14 @@ fn wrong_lengths(parts: [Part], meter: Meter) -> List<Misfit> {
       length = beats.with_noun("beat", "beats")
       agreed = agreed_length(parts, fits, at, sung.visit.index)
       if not fits[row][at] {
-        found.push(part.misfit(at, at, "{length} where there should be {usual_beats(meter, at)}"))
+        wanted = agreed?.beats else usual_beats(meter, at)
+        reason = if beats == wanted {
+          "{length}, and nothing across a repeat sign makes it up to {meter.beats}"
+        } else {
+          "{length} where there should be {wanted}"
+        }
+
+        found.push(part.misfit(at, at, reason))
       } else if agreed is some(theirs) and beats != theirs.beats {
         found.push(part.misfit(at, at, "{length} where the {theirs.voice.name} has {theirs.beats}"))
       }
