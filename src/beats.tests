@@ -127,3 +127,7 @@ test "a bar that's meant to be short isn't told to be a full one" {
     "bar 2, soprano: 1 beat, and nothing across a repeat sign makes it up to 3",
   ]
 }
+
+test "a bar that's divided by the jump past a first ending needs no [2" {
+  expect in_three(["|: d:r | [1 m :| f | d:-:-"]).is_empty()
+}
