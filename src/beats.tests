@@ -131,3 +131,29 @@ test "a bar that's meant to be short isn't told to be a full one" {
 test "a bar that's divided by the jump past a first ending needs no [2" {
   expect in_three(["|: d:r | [1 m :| f | d:-:-"]).is_empty()
 }
+
+// Bars with these beats, after a sign. Any that would be empty are left out.
+fn stretch(opening: Str, lengths: [Int], closing: Str = "") -> List<PlannedBar> {
+  var bars = lengths.filter(beats => beats > 0).map(beats => PlannedBar { beats })
+  bars[0].opening = opening
+  bars[bars.size - 1].closing = closing
+  bars
+}
+
+test "a tune that keeps time fits, on whichever beats its repeat and its endings begin" {
+  beats = each(2..=4)
+  (pickup, repeat_at, ending_at) = (each(0..beats), each(0..beats), each(0..beats))
+  lead_in = stretch("| ", [pickup, beats, repeat_at])
+  repeated = stretch("|: ", [beats - repeat_at, beats, ending_at])
+  first_ending = stretch("| [1 ", [beats - ending_at, repeat_at], ":|")
+  last = each(beats, beats - pickup)
+  after = match each(0..3) {
+    0 => stretch("| [2 ", [beats - ending_at, last])
+    1 => stretch("| ", [beats - ending_at, last])
+    else => stretch("|: ", [beats - ending_at, beats, ending_at], ":|")
+      + stretch("| ", [beats - ending_at, last])
+  }
+
+  notation = type_out(lead_in + repeated + first_ending + after)
+  expect misfits(helpers.parts_of([notation]), Meter { beats, pickup }) == []
+}
