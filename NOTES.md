@@ -17,7 +17,7 @@
 ## Other rules
 - Every bar has the heading's beats, with three exceptions: the pickup, a last bar that leaves out the pickup (the hymn's, or that of the repeat which it closes), and two short bars that make a full one across a repeat sign. The voices have to agree on which they use.
 - Bars are numbered from 1 as they're written, so a pickup and each half of a divided bar have numbers. A bad bar inside a repeat is named each time that it's sung.
-- A first ending needs no second. But a bar that's divided by the jump past it is excused only if `[2` marks its second half.
+- A first ending needs no `[2` after it. The jump past it counts as crossing a repeat sign.
 - A bar of the wrong length is told the length that it has in the voices that fit. If none does, it's told the heading's. Both halves of a divided bar are named if either is wrong.
 - After a bar of the wrong length, the voices start level again at the next bar line.
 - If the voices differ in their repeats, their number of bars or a bar's length, most of them are taken as right, and the highest voice in a tie.

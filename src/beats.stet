@@ -1,6 +1,6 @@
 // Finds the bars whose beats don't fit the meter, or don't fit the other voices.
 import ./hymn { Misfit, Part, SungBar, names }
-import ./music { Bar, Voice, length_of }
+import ./music { Voice, length_of }
 import ./words { Meter }
 
 pub fn misfits(parts: [Part], meter: Meter) -> List<Misfit> {
@@ -28,10 +28,14 @@ fn usual_beats(meter: Meter, position: Int) -> Int {
   if position == 0 and meter.pickup > 0 { meter.pickup } else { meter.beats }
 }
 
-// A repeat sign in the middle of a bar leaves two short bars, which are sung as one.
-fn are_one_bar(before: Bar, after: Bar, meter: Meter) -> Bool {
-  has_sign = before.signs.ends_repeat or after.signs.starts_repeat or after.signs.ending is not none
-  has_sign and before.beats() + after.beats() == meter.beats
+// A repeat sign in the middle of a bar leaves two short bars, which are sung as one. The jump past
+// a first ending crosses its signs, whether or not it lands on a [2.
+fn are_one_bar(before: SungBar, after: SungBar, meter: Meter) -> Bool {
+  has_sign = before.bar.signs.ends_repeat
+    or after.bar.signs.starts_repeat
+    or after.bar.signs.ending is not none
+    or after.visit.index > before.visit.index + 1
+  has_sign and before.bar.beats() + after.bar.beats() == meter.beats
 }
 
 // Says of each bar whether its length fits the meter.
@@ -60,9 +64,9 @@ fn fitting_bars(bars: [SungBar], meter: Meter) -> List<Bool> {
       led_back = sung.bar.signs.ends_repeat
         and first_time is some(position)
         and fits[position]
-        and are_one_bar(sung.bar, bars[position + 1].bar, meter)
+        and are_one_bar(sung, bars[position + 1], meter)
       fits.push(led_back or sung.bar.beats() == meter.beats - meter.pickup)
-    } else if are_one_bar(sung.bar, bars[at + 1].bar, meter) {
+    } else if are_one_bar(sung, bars[at + 1], meter) {
       fits.extend([true, true])
     } else {
       fits.push(false)
@@ -257,12 +261,16 @@ spec fn is_first_half(bars: [SungBar], meter: Meter, at: Int) -> Bool {
   if not (0 <= at < bars.size - 1) or (at == 0 and meter.pickup > 0) { return false }
   length_of(bars[at].bar) < meter.beats
     and length_of(bars[at].bar) + length_of(bars[at + 1].bar) == meter.beats
-    and has_sign_between(bars[at].bar, bars[at + 1].bar)
+    and has_sign_between(bars[at], bars[at + 1])
     and not is_first_half(bars, meter, at - 1)
 }
 
-spec fn has_sign_between(before: Bar, after: Bar) -> Bool {
-  before.signs.ends_repeat or after.signs.starts_repeat or after.signs.ending is not none
+// A voice skips bars only to pass a first ending, and so its signs.
+spec fn has_sign_between(before: SungBar, after: SungBar) -> Bool {
+  before.bar.signs.ends_repeat
+    or after.bar.signs.starts_repeat
+    or after.bar.signs.ending is not none
+    or after.visit.index > before.visit.index + 1
 }
 
 // The exceptions never put a voice off the beat. If all its bars fit, each plain bar line comes a
@@ -270,7 +278,7 @@ spec fn has_sign_between(before: Bar, after: Bar) -> Bool {
 pub proof fn downbeats_stay(bars: [SungBar], meter: Meter, at: Int) {
   require 0 < at < bars.size
   require every position in 0..bars.size { fits_meter(bars, meter, position) }
-  claim if not has_sign_between(bars[at - 1].bar, bars[at].bar) {
+  claim if not has_sign_between(bars[at - 1], bars[at]) {
     (bars[..at].sum(sung => length_of(sung.bar)) - meter.pickup) % meter.beats == 0
   }
 
