@@ -22,7 +22,7 @@ pub fn Unreadable.message(self) -> Text {
 
 pub fn read_bars(notation: Str) -> List<Bar> {
   claim if succeeds {
-    every bar in result { is_whole_beats(bar.marks) }
+    not result.is_empty() and every bar in result { is_whole_beats(bar.marks) }
   }
 
   pieces = notation.trim_prefix("\u{feff}").trim_chars(spaces).split('|').list()
