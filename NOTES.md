@@ -4,6 +4,10 @@
 - **Is this the choirmaster's notation?** SPEC.md gives no sample. README.md defines a notation based on tonic sol-fa, and anything else is refused, not guessed at. Try it on real pages before typing in the book: printed sol-fa often leaves a rest blank and writes a low note as `s,`, where this has `0` and `s1`.
 - **What does "compares the notes" compare?** Both readings are built. `compare` sets the new reader's notes against the Python reader's, and `check` sets the four voices' bars against each other.
 - **Does a repeat sing the same words again?** Only if the verse says so, since some tunes repeat with new words.
+- **Should a sheet show the breaths?** It doesn't: they only decide where each line of words goes. It could print each `/`.
+- **May a bar be divided in other ways?** One that's cut by a double bar line, as in `d : - || s` before a chorus, or cut in three by two repeat signs, is named as short though its beats add up. Excusing the first would also hide a stray `||`.
+- **Should a glottal stop before a hyphen be refused?** `fa-ʻ-a` is printed as typed, so the `ʻ` is under the note before its vowel.
+- **May hymns share a tune through links?** A voice's file that links outside its hymn's folder is refused, though the Python module reads it. Allowing it would let a hymn's folder point at any file.
 
 ## Rules that must always hold
 1. Notes that sound together share a column.
@@ -19,7 +23,7 @@
 - Bars are numbered from 1 as they're written, so a pickup and each half of a divided bar have numbers. A bad bar inside a repeat is named each time that it's sung.
 - A first ending needs no `[2` after it. The jump past it counts as crossing a repeat sign.
 - A bar of the wrong length is told the length that it has in the voices that fit. If none does, it's told the heading's. Both halves of a divided bar are named if either is wrong.
-- After a bar of the wrong length, the voices start level again at the next bar line.
+- After a bar of the wrong length, the voices start level again at the next bar line. So a voice that's missing a bar line is printed a bar early from there on, and the `!` is where that begins and where the voice ends.
 - If the voices differ in their repeats, their number of bars or a bar's length, most of them are taken as right, and the highest voice in a tie.
 - A `_` straight after a rest, and a `-` that begins a voice, are named as not fitting.
 - A phrase that's all rests uses up no line of the words.
