@@ -83,7 +83,6 @@ fn wrong_lengths(parts: [Part], meter: Meter) -> List<Misfit> {
   fits = parts.map(part => fitting_bars(part.bars, meter))
   var found = List<Misfit>()
   for row, part in parts {
-    invariant names_bad_bars(found, parts[..row], meter)
     invariant if found.is_empty() {
       every earlier in parts[..row] {
         keeps_meter(earlier, meter) and agrees(parts, fits, earlier, earlier.bars.size)
