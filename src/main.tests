@@ -232,3 +232,21 @@ test "--width sets where the page breaks" with scenarios {
     expect run_command("sheet pese --width 0").exit_code == 2
   })
 }
+
+test "a bar line that's missing at the end of a line is asked about" with scenarios {
+  (file, text, reason) = each(
+    ("tenor.txt", "| d : r | m : f\r\n  s : l | t : d' |\r\n", "\"f s\" isn't a note"),
+    (
+      "bass.txt",
+      "| d : r | m : f._m\ns._f : l | t : d' |\n",
+      "\"f._m s._f\" doesn't divide a beat into halves, thirds or quarters",
+    ),
+  )
+  with_hymn(() => {
+    write_file("pese/{file}", text)
+    stderr = "pese: {file}: bar 2: {reason} (is a bar line missing?)\n"
+    for command in ["check", "sheet", "compare"] {
+      expect run_command("{command} pese") == CommandResult { exit_code: 2, stderr }
+    }
+  })
+}
