@@ -51,3 +51,35 @@ test "a mistake names its bar" {
 test "a colon that touches no bar line isn't a repeat sign" {
   expect read_bars(each(":d |", "| d:", "| : d |")) fails Unreadable { bar: 1, mistake: :blank }
 }
+
+table Blank | typed: Str | breaks_line: Bool {
+  space     | " "        | false
+  tab       | "\t"       | false
+  lf        | "\n"       | true
+  cr_lf     | "\r\n"     | true
+  cr        | "\r"       | true
+}
+
+type Gap = List<Blank> where it.size >= 1
+type Gaps = List<Gap> where it.size >= 1
+
+fn type_gap(gap: Gap) -> Text { gap.map(blank => blank.typed).join("") }
+
+test "a quotation has a space for each gap, and a hint if it spans lines" (
+  inside: Gaps,
+  around: Gap,
+) {
+  (word, complaint) =
+    each(("d", "isn't a note"), ("d.r", "doesn't divide a beat into halves, thirds or quarters"))
+  typed = word + inside.map(gap => type_gap(gap) + word).join("")
+  quoted = word + " {word}".repeat(inside.size)
+  spans_lines = inside.any(gap => gap.any(blank => blank.breaks_line))
+  hint = if spans_lines { " (is a bar line missing?)" } else { "" }
+
+  _ = read_bars("m |{type_gap(around)}{typed}{type_gap(around)}: f") catch e {
+    expect e.message() == "bar 2: \"{quoted}\" {complaint}{hint}"
+    return
+  }
+
+  panic("the notation was accepted")
+}

@@ -5,6 +5,7 @@ import sys
 import tempfile
 import unittest
 from fractions import Fraction
+from itertools import product
 from pathlib import Path
 
 sys.dont_write_bytecode = True
@@ -49,6 +50,17 @@ class Reading(unittest.TestCase):
             with self.assertRaises(NotationError) as caught:
                 read_notation(notation)
             self.assertEqual(caught.exception.bar, bar)
+
+    def test_a_quotation_has_a_space_for_each_gap_and_a_hint_if_it_spans_lines(self):
+        for gap in map("".join, product([" ", "\t", "\n", "\r"], repeat=2)):
+            hint = " (is a bar line missing?)" if gap.strip(" \t") else ""
+            for word, reason in [
+                ("d", "'d d' isn't a note"),
+                ("d.r", "can't divide the beat 'd.r d.r'"),
+            ]:
+                with self.assertRaises(NotationError) as caught:
+                    read_notation(f"m |\n{word}{gap}{word}\n: f")
+                self.assertEqual(str(caught.exception), f"bar 2: {reason}{hint}")
 
 
 class Storing(unittest.TestCase):
