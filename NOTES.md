@@ -31,6 +31,7 @@
 - A verse's repeat signs and voice letters apply to whole lines. A chorus is typed in each verse.
 - In a verse, a `:|` with no `|:` goes back to the last `:|` or the start. It's refused if that last `:|` is on a line that one of its voices doesn't sing.
 - A file that isn't UTF-8 is refused, since guessing its encoding could change a long vowel.
+- A message that quotes a voice's notation, from the command or the Python module, shows each run of spaces, tabs and line breaks as one space. It adds `(is a bar line missing?)` just when there was a line break inside the quotation. A lone carriage return counts as one there.
 - A line is refused if a space parts a glottal stop or a long-vowel mark from its letter, as in `le ʻ a-va`, since the mark could end up on another word. A single quote counts as a glottal stop.
 - A bar that's wider than the page is printed whole.
 - Only `compare` calls Python, and it doesn't read hymn.txt. It compares the bars as they're written, and names the first difference in each.

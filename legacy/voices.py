@@ -117,7 +117,7 @@ def _divide(beat):
     for half in halves:
         texts = half.split(",")
         if len(texts) not in allowed_counts:
-            raise ValueError(f"can't divide the beat {beat.strip(SPACES)!r}")
+            raise _refusal("can't divide the beat {!r}", beat.strip(SPACES))
         for text in texts:
             yield text.strip(SPACES), Fraction(1, len(halves) * len(texts))
 
@@ -125,7 +125,7 @@ def _divide(beat):
 def _read_note(text, beats):
     found = NOTE.fullmatch(text)
     if not found:
-        raise ValueError(f"{text!r} isn't a note")
+        raise _refusal("{!r} isn't a note", text)
     return Note(
         found["name"] or found["sign"],
         beats,
@@ -133,6 +133,12 @@ def _read_note(text, beats):
         carried=bool(found["carried"]),
         breath=bool(found["breath"]),
     )
+
+
+def _refusal(wording, text):
+    """Returns an error that quotes the notation on one line."""
+    hint = " (is a bar line missing?)" if re.search("[\r\n]", text) else ""
+    return ValueError(wording.format(re.sub(f"[{SPACES}]+", " ", text)) + hint)
 
 
 def main():

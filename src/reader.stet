@@ -2,6 +2,7 @@
 import ./music { Bar, Degree, Ending, Mark, Octave, Pitch, Signs, Sound, Ticks }
 
 const spaces = ascii_set(" \t\r\n")
+const line_breaks = ascii_set("\r\n")
 const dividers = ascii_set(".,")
 
 pub type Mistake = no_notes | blank | not_a_note(Text) | bad_division(Text)
@@ -13,11 +14,18 @@ pub fn Unreadable.message(self) -> Text {
   reason = match @mistake {
     :no_notes => "there are no notes"
     :blank => "a note is missing (write 0 for a rest)"
-    :not_a_note(text) => "\"{text}\" isn't a note"
-    :bad_division(text) => "\"{text}\" doesn't divide a beat into halves, thirds or quarters"
+    :not_a_note(text) => about(text, "isn't a note")
+    :bad_division(text) => about(text, "doesn't divide a beat into halves, thirds or quarters")
   }
 
   "bar {@bar}: {reason}"
+}
+
+// Quotes the notation on one line.
+fn about(text: Str, complaint: Str) -> Text {
+  quoted = text.split_in(spaces).filter(word => not word.is_empty()).join(" ")
+  hint = if text.bytes.find_in(line_breaks) is none { "" } else { " (is a bar line missing?)" }
+  "\"{quoted}\" {complaint}{hint}"
 }
 
 pub fn read_bars(notation: Str) -> List<Bar> {
