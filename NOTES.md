@@ -1,37 +1,42 @@
 # Notes
 
 ## Open questions
-- **Is this the choirmaster's notation?** SPEC.md gives no sample. README.md defines a notation based on tonic sol-fa, and anything else is refused, not guessed at. Try it on real pages before typing in the book: printed sol-fa often leaves a rest blank and writes a low note as `s,`, where this has `0` and `s1`.
-- **What does "compares the notes" compare?** Both readings are built. `compare` sets the new reader's notes against the Python reader's, and `check` sets the four voices' bars against each other.
-- **Does a repeat sing the same words again?** Only if the verse says so, since some tunes repeat with new words.
-- **Should a sheet show the breaths?** It doesn't: they only decide where each line of words goes. It could print each `/`.
-- **May a bar be divided in other ways?** One that's cut by a double bar line, as in `d : - || s` before a chorus, or cut in three by two repeat signs, is named as short though its beats add up. Excusing the first would also hide a stray `||`.
-- **Should a glottal stop before a hyphen be refused?** `fa-ʻ-a` is printed as typed, so the `ʻ` is under the note before its vowel.
-- **May hymns share a tune through links?** A voice's file that links outside its hymn's folder is refused, though the Python module reads it. Allowing it would let a hymn's folder point at any file.
+None.
 
 ## Rules that must always hold
-1. Notes that sound together share a column.
+1. Notes that sound together share a column, with each syllable under its own note.
 2. No syllable is placed on a rest.
 3. No syllable is dropped or moved out of order to make a verse fit. What doesn't fit is shown.
 4. Long-vowel marks and glottal stop letters stay exactly as they were typed.
 5. Unfolding the repeats loses no bar.
 6. A bar whose words or beats don't fit is named.
 7. The new reader finds the same notes as the Python one.
+8. Every breath that a voice takes is on the sheet, once, in that voice's row, and no other is.
+9. A double bar never excuses a bar that's too long, or two short bars that don't make exactly a full one.
 
 ## Other rules
-- Every bar has the heading's beats, with three exceptions: the pickup, a last bar that leaves out the pickup (the hymn's, or that of the repeat which it closes), and two short bars that make a full one across a repeat sign. The voices have to agree on which they use.
+- The notation is what README.md defines. Anything else is refused, not guessed at.
+- Every bar has the heading's beats, with three exceptions: the pickup, a last bar that leaves out the pickup (the hymn's, or that of the repeat which it closes), and two short bars that make a full one across a repeat sign or a double bar. The voices have to agree on which they use.
+- A double bar is two bar lines that touch. One that ends a line, with another that begins the next, is a plain bar line.
+- Every voice needs the double bar that divides a bar, and a voice without it is named. A double bar anywhere else changes nothing, and a sheet prints each as a plain bar line, as it does a repeat sign.
+- A bar that's cut in three is named, whichever signs cut it.
 - Bars are numbered from 1 as they're written, so a pickup and each half of a divided bar have numbers. A bad bar inside a repeat is named each time that it's sung.
 - A first ending needs no `[2` after it. The jump past it counts as crossing a repeat sign.
 - A bar of the wrong length is told the length that it has in the voices that fit. If none does, it's told the heading's. Both halves of a divided bar are named if either is wrong.
 - After a bar of the wrong length, the voices start level again at the next bar line. So a voice that's missing a bar line is printed a bar early from there on, and the `!` is where that begins and where the voice ends.
 - If the voices differ in their repeats, their number of bars or a bar's length, most of them are taken as right, and the highest voice in a tie.
 - A `_` straight after a rest, and a `-` that begins a voice, are named as not fitting.
+- A breath is printed as a space and `/` after its note, hold or rest, each time that it's sung. If that goes on as a bare `-`, the `/` follows the last bare `-`. It counts toward the width of its column and of the page.
 - A phrase that's all rests uses up no line of the words.
 - Punctuation that stands alone takes no note, and joins the syllable before it, or the first one in its line.
 - A verse's repeat signs and voice letters apply to whole lines. A chorus is typed in each verse.
+- A repeat sings the same words again only if the verse says so.
 - In a verse, a `:|` with no `|:` goes back to the last `:|` or the start. It's refused if that last `:|` is on a line that one of its voices doesn't sing.
 - A file that isn't UTF-8 is refused, since guessing its encoding could change a long vowel.
+- A voice's file that links outside its hymn's folder is refused, though the Python module reads it.
 - A message that quotes a voice's notation, from the command or the Python module, shows each run of spaces, tabs and line breaks as one space. It adds `(is a bar line missing?)` just when there was a line break inside the quotation. A lone carriage return counts as one there.
 - A line is refused if a space parts a glottal stop or a long-vowel mark from its letter, as in `le ʻ a-va`, since the mark could end up on another word. A single quote counts as a glottal stop.
+- `fa-ʻ-a` is printed as typed, so the `ʻ` is under the note before its vowel.
 - A bar that's wider than the page is printed whole.
+- The notes are compared in two senses. `compare` sets the new reader's against the Python reader's, and `check` sets the four voices' bars against each other.
 - Only `compare` calls Python, and it doesn't read hymn.txt. It compares the bars as they're written, and names the first difference in each.
