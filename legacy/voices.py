@@ -11,7 +11,7 @@ import argparse
 import os
 import re
 import sys
-from dataclasses import dataclass
+from dataclasses import dataclass, replace
 from fractions import Fraction
 from pathlib import Path
 
@@ -49,6 +49,7 @@ class Bar:
     starts_repeat: bool = False
     ends_repeat: bool = False
     ending: int | None = None
+    follows_double_bar: bool = False
 
 
 def voice_path(hymn, voice):
@@ -80,15 +81,17 @@ def read_voice(hymn, voice):
 def read_notation(notation):
     """Returns one voice's bars, as they're written."""
     notation = notation.removeprefix("\ufeff").strip(SPACES)
-    bars = []
+    bars, last_end = [], 0
     for found in re.finditer(r"[^|]+", notation):
         text = found.group()
         if "\n" in text and not text.strip(SPACES):
             continue  # One line ends with a bar line, and the next begins with one.
         try:
-            bars.append(_read_bar(text, found.start() > 0, found.end() < len(notation)))
+            bar = _read_bar(text, found.start() > 0, found.end() < len(notation))
         except ValueError as error:
             raise NotationError(len(bars) + 1, error) from None
+        bars.append(replace(bar, follows_double_bar="||" in notation[last_end : found.start()]))
+        last_end = found.end()
     if not bars:
         raise NotationError(1, "there are no notes")
     return bars

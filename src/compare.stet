@@ -55,7 +55,8 @@ fn first_difference(old_bar: Bar, new_bar: Bar) -> Text {
     }
   }
 
-  "the readers find different repeat signs"
+  if old_bar.signs != new_bar.signs { return "the readers find different repeat signs" }
+  "only one reader finds a double bar before it"
 }
 
 fn describe(marks: [Mark], at: Int) -> Text {

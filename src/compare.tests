@@ -8,6 +8,9 @@ table Divider   | text: Str {
   dotted        | ".,"
   bar           | " | "
   new_line      | " |\r\n| "
+  double_bar    | " || "
+  double_at_end | " ||\n| "
+  double_begins | " |\n||: "
   repeat_start  | " |: "
   repeat_end    | " :| "
   first_ending  | " | [1 "
@@ -59,6 +62,12 @@ test "a difference in a note, a sign or the number of bars is named" {
     "bar 2: the readers find different repeat signs",
     "the old reader ends at bar 2, and the new one at bar 3",
   ]
+}
+
+test "a lost double bar is named" {
+  bar = Bar { marks: [Mark { sound: :rest }] }
+  OldReader.read.answer_next(:bars([bar, bar]))
+  expect disagreements("0 || 0") == ["bar 2: only one reader finds a double bar before it"]
 }
 
 test "it's a difference if only one reader refuses" {

@@ -36,7 +36,7 @@ pub data Mark { sound: Sound, ticks: Ticks = ticks_per_beat, has_breath: Bool = 
 
 pub type Ending = first | second
 pub data Signs { starts_repeat: Bool = false, ends_repeat: Bool = false, ending: Ending? = none }
-pub data Bar { marks: List<Mark>, signs: Signs = Signs {} }
+pub data Bar { marks: List<Mark>, signs: Signs = Signs {}, follows_double_bar: Bool = false }
 
 pub fn Pitch.written(self) -> Text { "{@degree.name}{@octave.suffix}" }
 

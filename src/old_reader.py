@@ -19,7 +19,8 @@ def to_sound(note):
 
 def to_bar(bar):
     marks = [Mark(to_sound(note), int(note.beats * TICKS_PER_BEAT), note.breath) for note in bar.notes]
-    return Bar(marks, Signs(bar.starts_repeat, bar.ends_repeat, ENDINGS[bar.ending]))
+    signs = Signs(bar.starts_repeat, bar.ends_repeat, ENDINGS[bar.ending])
+    return Bar(marks, signs, bar.follows_double_bar)
 
 
 def read(notation):

@@ -34,14 +34,16 @@ pub fn read_bars(notation: Str) -> List<Bar> {
   }
 
   pieces = notation.trim_prefix("\u{feff}").trim_chars(spaces).split('|').list()
-  var bars = List<Bar>()
+  var bars = List<Bar>(), follows_double_bar = false
   for at, piece in pieces {
+    if at > 0 and piece.is_empty() { follows_double_bar = true }
     if is_between_bars(piece) { continue }
     bar = read_bar(piece, follows_line: at > 0, precedes_line: at < pieces.size - 1) catch mistake {
       fail Unreadable { bar: bars.size + 1, mistake }
     }
 
-    bars.push(bar)
+    bars.push(Bar { ..bar, follows_double_bar })
+    follows_double_bar = false
   }
 
   if bars.is_empty() { fail Unreadable { bar: 1, mistake: :no_notes } }
@@ -53,7 +55,8 @@ spec fn is_whole_beats(marks: [Mark]) -> Bool {
   not marks.is_empty() and marks.sum(mark => Int(mark.ticks)) % music.ticks_per_beat == 0
 }
 
-// Two bar lines count as one if they touch, or if one ends a line and the other begins the next.
+// There's no bar between two bar lines that touch, or where one ends a line and the other begins
+// the next.
 fn is_between_bars(piece: Str) -> Bool {
   piece.is_empty() or (piece.has('\n') and piece.trim_chars(spaces).is_empty())
 }

@@ -32,6 +32,22 @@ test "repeat signs and endings" {
   ]
 }
 
+test "a double bar is two bar lines that touch" {
+  (lines, is_double) = each(
+    ("|", false),
+    ("|\n|", false),
+    ("| \r\n\n |", false),
+    (":|:", false),
+    ("||", true),
+    ("|||", true),
+    ("||\n|", true),
+    ("|\n||", true),
+    (":||:", true),
+  )
+  expect read_bars("| d {lines} r | m ||").map(bar => bar.follows_double_bar)
+    == [false, is_double, false]
+}
+
 test "layout doesn't matter" {
   notation = each("| d : r |\r\n| m ||\r\n", "\u{feff}d:r|m", "d\n: r |\n\n\tm")
   expect read_bars(notation) == read_bars("d : r | m")

@@ -45,6 +45,10 @@ class Reading(unittest.TestCase):
             [(True, False, None), (False, True, 1), (False, False, 2)],
         )
 
+    def test_double_bars(self):
+        bars = read_notation("| d || r |\n| m ||\n| f | s ||")
+        self.assertEqual([bar.follows_double_bar for bar in bars], [False, True, False, True, False])
+
     def test_a_mistake_names_its_bar(self):
         for notation, bar in [("", 1), ("d | x", 2), ("d | | r", 2), ("d.r.m", 1), (":d", 1)]:
             with self.assertRaises(NotationError) as caught:
