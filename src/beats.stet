@@ -28,13 +28,14 @@ fn usual_beats(meter: Meter, position: Int) -> Int {
   if position == 0 and meter.pickup > 0 { meter.pickup } else { meter.beats }
 }
 
-// A repeat sign in the middle of a bar leaves two short bars, which are sung as one. The jump past
-// a first ending crosses its signs, whether or not it lands on a [2.
+// A repeat sign or a double bar in the middle of a bar leaves two short bars, which are sung as
+// one. The jump past a first ending crosses its signs, whether or not it lands on a [2.
 fn are_one_bar(before: SungBar, after: SungBar, meter: Meter) -> Bool {
   has_sign = before.bar.signs.ends_repeat
     or after.bar.signs.starts_repeat
     or after.bar.signs.ending is not none
     or after.visit.index > before.visit.index + 1
+    or after.bar.follows_double_bar
   has_sign and before.bar.beats() + after.bar.beats() == meter.beats
 }
 
@@ -47,6 +48,13 @@ fn fitting_bars(bars: [SungBar], meter: Meter) -> List<Bool> {
   // No exception excuses a bar that's too long.
   claim every at, sung in bars {
     if result[at] { sung.bar.beats() <= meter.beats }
+  }
+
+  // Nor a short one, unless it's the pickup or something makes it up to exactly a full bar.
+  claim every at, sung in bars {
+    if result[at] and length_of(sung.bar) < meter.beats {
+      (at == 0 and length_of(sung.bar) == meter.pickup) or is_made_up(bars, meter, at)
+    }
   }
 
   var fits = List<Bool>()
@@ -110,7 +118,7 @@ fn wrong_lengths(parts: [Part], meter: Meter) -> List<Misfit> {
       if not fits[row][at] {
         wanted = agreed?.beats else usual_beats(meter, at)
         reason = if beats == wanted {
-          "{length}, and nothing across a repeat sign makes it up to {meter.beats}"
+          "{length}, and nothing across a repeat sign or a double bar makes it up to {meter.beats}"
         } else {
           "{length} where there should be {wanted}"
         }
@@ -185,6 +193,17 @@ spec fn names_bad_bars(found: [Misfit], parts: [Part], meter: Meter) -> Bool {
       fits_meter(part.bars, meter, at) or any misfit in found { names(misfit, part, at) }
     }
   }
+}
+
+// The beats that this bar lacks are in the bar before or after it. The last bar's may instead be in
+// the pickup, or in an earlier bar if it closes a repeat.
+spec fn is_made_up(bars: [SungBar], meter: Meter, at: Int) -> Bool {
+  sung = bars.get(at) else return false
+  lacks = meter.beats - length_of(sung.bar)
+  if bars.get(at - 1) is some(before) and length_of(before.bar) == lacks { return true }
+  if bars.get(at + 1) is some(after) { return length_of(after.bar) == lacks }
+  meter.pickup == lacks
+    or (sung.bar.signs.ends_repeat and any earlier in bars { length_of(earlier.bar) == lacks })
 }
 
 spec fn begins_with_hold(part: Part) -> Bool {
@@ -270,14 +289,17 @@ spec fn has_sign_between(before: SungBar, after: SungBar) -> Bool {
     or after.bar.signs.starts_repeat
     or after.bar.signs.ending is not none
     or after.visit.index > before.visit.index + 1
+    or after.bar.follows_double_bar
 }
 
-// The exceptions never put a voice off the beat. If all its bars fit, each plain bar line comes a
-// whole number of full bars after the pickup.
+// The exceptions never put a voice off the beat. If all its bars fit, each bar line comes a whole
+// number of full bars after the pickup, unless it has a sign and the bars beside it make a full
+// one.
 pub proof fn downbeats_stay(bars: [SungBar], meter: Meter, at: Int) {
   require 0 < at < bars.size
   require every position in 0..bars.size { fits_meter(bars, meter, position) }
-  claim if not has_sign_between(bars[at - 1], bars[at]) {
+  claim if not has_sign_between(bars[at - 1], bars[at])
+      or length_of(bars[at - 1].bar) + length_of(bars[at].bar) != meter.beats {
     (bars[..at].sum(sung => length_of(sung.bar)) - meter.pickup) % meter.beats == 0
   }
 

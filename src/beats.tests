@@ -124,7 +124,7 @@ test "a bar that's meant to be short isn't told to be a full one" {
     == ["bar 2, soprano: 1 beat where there should be 2"]
   expect in_three(["d |: s | d:- :|", "d:- |: s | d:- :|"]) == [
     "bar 1, soprano: 1 beat where there should be 2",
-    "bar 2, soprano: 1 beat, and nothing across a repeat sign makes it up to 3",
+    "bar 2, soprano: 1 beat, and nothing across a repeat sign or a double bar makes it up to 3",
   ]
 }
 
@@ -156,4 +156,39 @@ test "a tune that keeps time fits, on whichever beats its repeat and its endings
 
   notation = type_out(lead_in + repeated + first_ending + after)
   expect misfits(helpers.parts_of([notation]), Meter { beats, pickup }) == []
+}
+
+test "a double bar excuses just two short bars that make a full one" (
+  before: Length,
+  after: Length,
+) {
+  bars = [PlannedBar { beats: before }, PlannedBar { beats: after, opening: "|| " }]
+  parts = helpers.parts_of(["d:r:m {type_out(bars)} | d:r:m"])
+  named = misfits(parts, Meter { beats: 3 }).map(misfit => misfit.first)
+  expect named
+    == if before + after == 3 { [] } else { [1, 2].filter(at => bars[at - 1].beats != 3) }
+}
+
+test "a bar that's cut in three is named" {
+  expect in_three([each("d || r || m", "d || r | m", "d | r || m")]).size == 3
+  expect in_three(["d || r |: m | d:r:m :|"]).size == 4
+}
+
+test "a double bar that divides no bar changes nothing" (lengths: List<(Length, Bool)>) {
+  pickup = each(0..3)
+  var plain: List<PlannedBar> = [PlannedBar { beats: 1 }], doubled = copy plain
+  for (beats, is_double) in lengths {
+    divides = plain[plain.size - 1].beats + beats == 3
+    plain.push(PlannedBar { beats })
+    doubled.push(PlannedBar {
+      beats,
+      opening: if is_double and not divides { "|| " } else { "| " },
+    })
+  }
+
+  expect in_three(["|{type_out(doubled)}||"], pickup) == in_three([type_out(plain)], pickup)
+}
+
+test "a double bar divides a bar each time through a repeat" {
+  expect in_three(["|: s | d:- || s | d:- :|"], pickup: 1).is_empty()
 }

@@ -21,8 +21,9 @@ pub table Syllable | typed: Str {
   stopped          | "ʻŌ"
 }
 
-// `divided` is a repeat that begins and ends in the middle of a bar.
-pub type Section = plain | repeated | with_endings | divided
+// `divided` is a repeat that begins and ends in the middle of a bar, and `double_barred` is a bar
+// that a double bar divides.
+pub type Section = plain | repeated | with_endings | divided | double_barred
 pub data Beat { rhythm: Rhythm, sounds: [Sound; 4], has_breath: Bool }
 pub data Word { syllable: Syllable, is_carried: Bool }
 
@@ -30,6 +31,7 @@ pub type Fault =
   | short_bar
   | long_bar
   | no_signs
+  | other_line   // A plain bar line is typed as a double bar, or a double bar as a plain one.
   | loose_marks  // A bar's holds and underscores may have no note before them.
   | short_line
   | long_line
@@ -104,6 +106,8 @@ pub fn Draft.plan(self) -> (List<PlannedBar>, List<Turn>) {
         ],
         [0, 1, 2, 1, 2, 3],
       )
+      :double_barred =>
+        ([PlannedBar { beats: @beats - 1 }, PlannedBar { beats: 1, opening: "|| " }], [0, 1])
     })
   }
 
@@ -137,6 +141,10 @@ pub fn Draft.score(self, voice: Voice) -> Score {
     edit bar = bars[index]
     if @has_slip(:short_bar, voice, index, count) { bar.beats = max(bar.beats - 1, 1) }
     if @has_slip(:long_bar, voice, index, count) { bar.beats += 1 }
+    if @has_slip(:other_line, voice, index, count) and bar.opening is "| " | "|| " {
+      bar.opening = if bar.opening == "| " { "|| " } else { "| " }
+    }
+
     beats = List.filled_by(bar.beats, at => motif[(next_beat + at) % motif.size])
     next_beat += bar.beats
     (text, events) = type_bar(beats, @has_slip(:loose_marks, voice, index, count))

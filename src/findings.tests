@@ -69,7 +69,7 @@ fn fits(draft: Draft, score: Score, at: Int) -> Bool {
     and beats + beats_at(score, first_time + 1) == draft.beats
 }
 
-// Whether this bar is the first half of one that a repeat sign divides.
+// Whether this bar is the first half of one that a repeat sign or a double bar divides.
 fn is_continued(draft: Draft, score: Score, at: Int) -> Bool {
   if at < min(draft.pickup_beats(), 1) or is_continued(draft, score, at - 1) { return false }
   (this, next) = (score.bars[score.turns[at].index], score.bars[score.turns[at + 1].index])

@@ -250,3 +250,51 @@ test "a bar line that's missing at the end of a line is asked about" with scenar
     }
   })
 }
+
+const in_sections = "| s | d : r : m | d : - / || s | m : r : r | d : - / ||\n"
+
+// Every voice has a tune whose first section ends inside a bar.
+fn with_sections(scene: fn()) {
+  with_hymn(() => {
+    write_file("pese/hymn.txt", "title: Pese\nbeats: 3\npickup: 1\n\nLe A-tu-a e\nʻIa vi-i-a ʻoe\n")
+    for voice in Voice.all { write_file("pese/{voice.name}.txt", in_sections) }
+    scene()
+  })
+}
+
+test "a double bar may divide a bar, and both readers agree on it" with scenarios {
+  with_sections(() => {
+    expect run_command("check pese") == CommandResult { stdout: "pese: everything fits\n" }
+    expect run_command("compare pese")
+      == CommandResult { stdout: "pese: both readers find the same notes\n" }
+  })
+}
+
+test "a voice without the double bar is named" with scenarios {
+  with_sections(() => {
+    write_file("pese/alto.txt", in_sections.replace("|| s", "|\n| s"))
+    write_file("pese/tenor.txt", in_sections.replace("|| s", "||\n| s"))
+    expect run_command("check pese") == CommandResult {
+      exit_code: 1,
+      stdout: """
+        pese: bar 3, alto: 2 beats, and nothing across a repeat sign or a double bar makes it up to 3
+        pese: bar 4, alto: 1 beat, and nothing across a repeat sign or a double bar makes it up to 3
+
+        """,
+    }
+  })
+}
+
+test "both halves are named if a double bar's don't make a full bar" with scenarios {
+  with_sections(() => {
+    write_file("pese/bass.txt", in_sections.replace("|| s", "|| s : -"))
+    expect run_command("check pese") == CommandResult {
+      exit_code: 1,
+      stdout: """
+        pese: bar 3, bass: 2 beats, and nothing across a repeat sign or a double bar makes it up to 3
+        pese: bar 4, bass: 2 beats where there should be 1
+
+        """,
+    }
+  })
+}
