@@ -69,3 +69,14 @@ fn timeline(marks: [Mark]) -> List<Cell> {
 
   cells
 }
+
+// A breath goes in the last column that shows its mark, so that nobody breathes early. A rest is
+// shown only where it begins.
+pub fn is_breath_at(columns: [Column], at: Int, voice: Int, marks: [Mark]) -> Bool {
+  goes_on = columns.get(at + 1) is some(next) and next.cells[voice] is :goes_on(_)
+  match columns[at].cells[voice] {
+    :begins(index) => marks[index].has_breath and (marks[index].sound is :rest or not goes_on)
+    :goes_on(index) => marks[index].has_breath and marks[index].sound is not :rest and not goes_on
+    :ended => false
+  }
+}

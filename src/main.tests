@@ -298,3 +298,55 @@ test "both halves are named if a double bar's don't make a full bar" with scenar
     }
   })
 }
+
+test "a sheet shows each breath, and numbers both halves of a divided bar" with scenarios {
+  with_sections(() => {
+    write_file("pese/alto.txt", "| m | s1 : t1 : d | s1 : - / || m | d : t1 : t1 | s1 : - / ||\n")
+    write_file("pese/tenor.txt", "| s | m : f : s | m : - / || s | s : f : f | m : - / ||\n")
+    write_file("pese/bass.txt", "| d | d : s1 : s1 | d1 : - / || d | d : s1 : s1 | d1 : - / ||\n")
+    expect run_command("sheet pese") == CommandResult {
+      stdout: """
+        Pese
+        Verse 1, 3 beats in a bar
+
+          1   2            3        4    5            6
+        S |s  |d  :r   :m  |d  :- / |s   |m   :r  :r  |d   :- / |
+           Le  A-  tu-  a   e        ʻIa  vi-  i-  a   ʻoe
+        A |m  |s1 :t1  :d  |s1 :- / |m   |d   :t1 :t1 |s1  :- / |
+           Le  A-  tu-  a   e        ʻIa  vi-  i-  a   ʻoe
+        T |s  |m  :f   :s  |m  :- / |s   |s   :f  :f  |m   :- / |
+           Le  A-  tu-  a   e        ʻIa  vi-  i-  a   ʻoe
+        B |d  |d  :s1  :s1 |d1 :- / |d   |d   :s1 :s1 |d1  :- / |
+           Le  A-  tu-  a   e        ʻIa  vi-  i-  a   ʻoe
+
+        """,
+    }
+  })
+}
+
+test "a breath waits for its note's last bare dash, but a rest has none" with scenarios {
+  with_hymn(() => {
+    write_file("pese/hymn.txt", "title: Pese\nbeats: 2\n\n[SAT] Ta-tou\n[SAT] ō mai\n[B] Ō mai\n")
+    write_file("pese/soprano.txt", "| d : r / | m : d |\n")
+    write_file("pese/alto.txt", "| s1 : t1._s1 / | d : s1 |\n")
+    write_file("pese/tenor.txt", "| m : s /.0 | s : m |\n")
+    write_file("pese/bass.txt", "| 0 : 0 / | d : d1 |\n")
+    expect run_command("sheet pese") == CommandResult {
+      stdout: """
+        Pese
+        Verse 1, 2 beats in a bar
+
+          1                2
+        S |d   :r    - /   |m :d   |
+           Ta-  tou         ō  mai
+        A |s1  :t1  ._s1 / |d :s1  |
+           Ta-  tou         ō  mai
+        T |m   :s / .0     |s :m   |
+           Ta-  tou         ō  mai
+        B |0   :0 /        |d :d1  |
+                            Ō  mai
+
+        """,
+    }
+  })
+}

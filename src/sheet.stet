@@ -75,11 +75,14 @@ fn margin(hymn: Hymn) -> Block {
 
 fn draw_bar(label: Str, voices: [List<Placed>]) -> Block {
   var bar = Block { rows: List.filled(1 + 2 * voices.size, "") }
-  for column in columns.line_up(voices.map(placed => placed.map(item => item.mark))) {
+  marks = voices.map(placed => placed.map(item => item.mark))
+  lined_up = columns.line_up(marks)
+  for at, column in lined_up {
     var rows: List<Text> = [""]
     for voice, cell in column.cells {
       (note, word) = draw_cell(cell, column.tick, voices[voice])
-      rows.append([note, word])
+      breath = if columns.is_breath_at(lined_up, at, voice, marks[voice]) { " /" } else { "" }
+      rows.append([note + breath, word])
     }
 
     bar.add(Block { rows }, gap: 1)

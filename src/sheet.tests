@@ -10,21 +10,25 @@ type Beats = List<Beat> where 1 <= it.size <= 3
 type Tune = List<Beats> where 1 <= it.size <= 4
 type Lyric = List<Syllable> where it.size >= 1
 
-fn compose(tune: Tune) -> (Text, List<Event>) {
+// `breaths` says which of the marks have one, and is gone round as often as it takes.
+fn compose(tune: Tune, breaths: [Bool]) -> (Text, List<Event>) {
   var notation = "", events = List<Event>()
   for bar, beats_in_bar in tune {
     for count, beat in beats_in_bar {
       notation.add(if count == 0 { "|" } else { ":" })
       dividers = beat.rhythm.pattern.split('x').list()
       for at, onset in beat.rhythm.onsets.words().filter_map(word => word.to_int()) {
-        notation.add("{dividers[at]}{beat.sounds[at].written()}")
-        events.push(Event { bar, time: count * 100 + onset, sound: beat.sounds[at] })
+        has_breath = breaths[events.size % breaths.size]
+        notation.add("{dividers[at]}{beat.sounds[at].written()}{if has_breath { "/" } else { "" }}")
+        events.push(Event { bar, time: count * 100 + onset, sound: beat.sounds[at], has_breath })
       }
     }
   }
 
   (notation, events)
 }
+
+const between_notes = " |:.,/SATB"
 
 data Token { system: Int, column: Int, text: Text }
 
@@ -68,12 +72,36 @@ fn expect_in_time(everyone: [(Event, Token)]) {
   }
 }
 
+// Only a system of one bar may be wider than the page.
+fn expect_within(page: [Text], width: Int) {
+  for system in page {
+    row = system.lines()[1]
+    expect row.size <= width or row.count("|") == 2
+  }
+}
+
+// Each breath is one space after its mark and all of that mark's bare dashes, and there's no other.
+fn expect_breaths(text: Str, voice: Int, events: [Event]) {
+  page = systems_in(text)
+  expect tokens(page, 2 + 2 * voice, " ").all(word => not word.text.has('/'))
+
+  row = page.map(system => "{system.lines()[1 + 2 * voice][2..]}").join("")
+  marks = row.split_in(ascii_set("|:.,")).map(mark => mark.trim()).filter(mark => mark != "")
+  expect marks.size == events.size
+  for at, event in events {
+    expect marks[at].ends_with(" /") == event.has_breath
+    shown = marks[at].trim_suffix(" /")
+    expect shown == shown.trim()
+    expect shown.replace(" -", "").trim() == event.sound.written()
+  }
+}
+
 test "the printed page keeps time and loses no syllable" (
   tunes: [Tune; 4],
   lyric: Lyric,
   width: u8,
 ) {
-  composed = tunes.map(tune => compose(tune))
+  composed = tunes.map(tune => compose(tune, [false]))
   typed: List<Text> = lyric.map(syllable => syllable.typed)
   read_back = words.read_words("title: Pese\nbeats: 2\n\n{typed.join(" ")}")
   parts = helpers.parts_of(composed.map(voice => voice.0[..]))
@@ -85,7 +113,7 @@ test "the printed page keeps time and loses no syllable" (
   var everyone = List<(Event, Token)>()
   for voice, part in parts {
     events = composed[voice].1
-    notes = tokens(page, 1 + 2 * voice, " |:.,SATB")
+    notes = tokens(page, 1 + 2 * voice, between_notes)
     expect notes.map(note => note.text) == events.map(event => event.sound.written())
 
     var expected = List<Token>()
@@ -104,12 +132,32 @@ test "the printed page keeps time and loses no syllable" (
   }
 
   expect_in_time(everyone)
+  expect_within(page, width)
+}
 
-  // Only a system of one bar may be wider than the page.
-  for system in page {
-    row = system.lines()[1]
-    expect row.size <= width or row.count("|") == 2
+type Breaths = List<Bool> where it.size >= 1
+
+test "a breath may follow any mark, and the page still keeps time and its width" (
+  tunes: [Tune; 4],
+  breaths: Breaths,
+  width: u8,
+) {
+  composed = tunes.map(tune => compose(tune, breaths))
+  read_back = words.read_words("title: Pese\nbeats: 2\n\ne")
+  parts = helpers.parts_of(composed.map(voice => voice.0[..]))
+  hymn = Hymn { heading: read_back.heading, parts, verses: read_back.verses }
+  text = Sheet(hymn, hymn.verses[0], width).text
+
+  page = systems_in(text.replace(" -", "  "))
+  var everyone = List<(Event, Token)>()
+  for voice, (_, events) in composed {
+    expect_breaths(text, voice, events)
+    notes = tokens(page, 1 + 2 * voice, between_notes)
+    for at, event in events { everyone.push((event, notes[at])) }
   }
+
+  expect_in_time(everyone)
+  expect_within(page, width)
 }
 
 fn sheet_of(draft: Draft, verse: Int, width: Int) -> Text? {
@@ -134,9 +182,10 @@ test "each voice's own words are under its notes, through breaths, repeats and e
     var everyone = List<(Event, Token)>()
     for row, voice in Voice.all {
       score = draft.score(voice)
-      notes = tokens(page, 1 + 2 * row, " |:.,SATB")
+      notes = tokens(page, 1 + 2 * row, between_notes)
       expect notes.map(note => note.text) == score.events.map(event => event.sound.written())
       for at, event in score.events { everyone.push((event, notes[at])) }
+      expect_breaths(text, row, score.events)
 
       var expected = List<Token>()
       for phrase in draft.sung(voice, verse) {

@@ -10,7 +10,8 @@ cp "$example/hymn.txt" pese/
 test "$("$PROGRAM" compare pese)" = 'pese: both readers find the same notes'
 test "$("$PROGRAM" check pese)" = 'pese: everything fits'
 "$PROGRAM" sheet pese > sheet
-grep -qxF '   Faʻa-  fe-  tai  i  le  A-  tu-      a  Lē  na  tā-  tou' sheet
+grep -qxF 'S |d     :r   :m   :m |f  :l  :s   ._f :m / |m  :s  :f   :m   |' sheet
+grep -qxF '   Faʻa-  fe-  tai  i  le  A-  tu-      a    Lē  na  tā-  tou' sheet
 grep -qxF '  5 (again)                     7' sheet
 
 # A hymn with as many bars as a whole book.
@@ -21,3 +22,4 @@ yes '|: ʻIa mā-lō :|' | head -n 10000 >> long/hymn.txt
 "$PROGRAM" check long
 "$PROGRAM" sheet long > sheet
 test "$(grep -o 'lō' sheet | wc -l)" -eq 80000
+test "$(grep -o ':s /' sheet | wc -l)" -eq 80000
