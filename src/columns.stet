@@ -1,4 +1,6 @@
 // Lines up one bar of several voices, with a column for each moment at which any of them moves.
+part proofs/columns
+
 import ./music { Mark }
 
 // What one voice is doing in a column. The number is the index of its mark.
@@ -78,5 +80,56 @@ pub fn is_breath_at(columns: [Column], at: Int, voice: Int, marks: [Mark]) -> Bo
     :begins(index) => marks[index].has_breath and (marks[index].sound is :rest or not goes_on)
     :goes_on(index) => marks[index].has_breath and marks[index].sound is not :rest and not goes_on
     :ended => false
+  }
+}
+
+// Every mark with a breath gets it in exactly one column, and no other column has a breath.
+pub proof fn each_breath_once(voices: [List<Mark>], columns: List<Column>, voice: Int) {
+  require 0 <= voice < voices.size
+
+  require line_up(voices) returns _ and columns == line_up(voices)
+
+  spec marks = voices[voice]
+  claim every at, column in columns {
+    if is_breath_at(columns, at, voice, marks) {
+      shown(column.cells[voice], marks) is some(index) and marks[index].has_breath
+    }
+  }
+
+  claim every index, mark in marks {
+    not mark.has_breath or is_taken(columns, voice, marks, index)
+  }
+
+  // No later column shows that mark, so the breath is neither early nor printed twice.
+  claim every at, column in columns {
+    every later in at + 1..columns.size {
+      not is_breath_at(columns, at, voice, marks)
+        or shown(columns[later].cells[voice], marks) != shown(column.cells[voice], marks)
+    }
+  }
+
+  onsets_in_order(marks)
+  ticks_in_order(columns, columns.size)
+  prove every at, column in columns {
+    if shown(column.cells[voice], marks) is some(index) and marks[index].has_breath {
+      is_taken(columns, voice, marks, index)
+    }
+  } by {
+    breath_follows(voices, columns, voice, at)
+  }
+}
+
+spec fn is_taken(columns: [Column], voice: Int, marks: [Mark], index: Int) -> Bool {
+  any at, column in columns {
+    is_breath_at(columns, at, voice, marks) and shown(column.cells[voice], marks) == index
+  }
+}
+
+// The mark that a cell shows, by its name or as a bare dash.
+spec fn shown(cell: Cell, marks: [Mark]) -> Int? {
+  match cell {
+    :begins(index) => index
+    :goes_on(index) => if marks.get(index)?.sound == :rest { none } else { index }
+    :ended => none
   }
 }
