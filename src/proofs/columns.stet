@@ -17,11 +17,8 @@ proof fn breath_follows(voices: [List<Mark>], columns: List<Column>, voice: Int,
 
   decreases columns.size - at
 
-  onsets_in_order(marks)
   ticks_in_order(columns, columns.size)
   if at + 1 < columns.size and columns[at + 1].cells[voice] is :goes_on(index) {
-    prove onset(marks, index) <= columns[at].tick
-    prove columns[at].cells[voice] == :begins(index) or columns[at].cells[voice] == :goes_on(index)
     breath_follows(voices, columns, voice, at + 1)
   }
 }
