@@ -1,7 +1,7 @@
 # Notes
 
 ## Open questions
-None.
+- Should a finding that a verse has twice, word for word, be listed twice as `each verse`? That takes two like slips in one bar of one voice. For now they count as two findings, as on a sheet, so that mending one doesn't uncover another. If only some verses have the second, it's listed under their own numbers.
 
 ## Rules that must always hold
 1. Notes that sound together share a column, with each syllable under its own note.
@@ -13,6 +13,9 @@ None.
 7. The new reader finds the same notes as the Python one.
 8. Every breath that a voice takes is on the sheet, once, in that voice's row, and no other is.
 9. A double bar never excuses a bar that's too long, or two short bars that don't make exactly a full one.
+10. On the hymn-book page, the first words beneath a voice's notes give it, for every verse, exactly the syllables that the verse's own sheet does, under the same notes.
+11. A chorus typed once gives the same sheets as the same chorus typed in every verse. Its repeat signs pair up within it, so one that repeats from its own start needs a `|:` when it's typed in a verse.
+12. Nothing that a verse's sheet names as not fitting is missing from the page or from `check`.
 
 ## Other rules
 - The notation is what README.md defines. Anything else is refused, not guessed at.
@@ -29,14 +32,20 @@ None.
 - A breath is printed as a space and `/` after its note, hold or rest, each time that it's sung. If that goes on as a bare `-`, the `/` follows the last bare `-`. It counts toward the width of its column and of the page.
 - A phrase that's all rests uses up no line of the words.
 - Punctuation that stands alone takes no note, and joins the syllable before it, or the first one in its line.
-- A verse's repeat signs and voice letters apply to whole lines. A chorus is typed in each verse.
+- Repeat signs and voice letters in the words apply to whole lines.
+- The chorus's lines come after each verse's own, wherever it's typed. So a verse that lacks a line has the chorus a phrase early, and a slip in the chorus is named as the verses'.
+- A second chorus, a chorus with no lines and a chorus with no verse are refused, with the number of the `Tali:` or `Chorus:` line. So is any other line that begins that way, in capitals or not, even in the heading. After voice letters or a `|:`, or with a space before its colon, `Tali` is a word to sing.
 - A repeat sings the same words again only if the verse says so.
-- In a verse, a `:|` with no `|:` goes back to the last `:|` or the start. It's refused if that last `:|` is on a line that one of its voices doesn't sing.
+- In a verse or the chorus, a `:|` with no `|:` goes back to the last `:|` in that block, or its start. It's refused if that last `:|` is on a line that one of its voices doesn't sing.
 - A file that isn't UTF-8 is refused, since guessing its encoding could change a long vowel.
 - A voice's file that links outside its hymn's folder is refused, though the Python module reads it.
 - A message that quotes a voice's notation, from the command or the Python module, shows each run of spaces, tabs and line breaks as one space. It adds `(is a bar line missing?)` just when there was a line break inside the quotation. A lone carriage return counts as one there.
 - A line is refused if a space parts a glottal stop or a long-vowel mark from its letter, as in `le ʻ a-va`, since the mark could end up on another word. A single quote counts as a glottal stop.
 - `fa-ʻ-a` is printed as typed, so the `ʻ` is under the note before its vowel.
 - A bar that's wider than the page is printed whole.
+- The hymn-book page's margin is one character wider than the highest verse number, in every system, and counts toward the page's width.
+- The page compares rows of words exactly as they were typed, so a macron that's typed in two ways makes two different rows. The words of a hymn with one verse have no number.
+- Neighboring voices with no words in a system share one empty row, under the lowest of them. The bass's is printed too, before the blank line that ends the system.
+- `check` and `book` list the beats' findings first, and then each verse's, from the soprano down. One that all of two or more verses have is listed where verse 1's would be, as `each verse`. One that only some have is listed for each of them.
 - The notes are compared in two senses. `compare` sets the new reader's against the Python reader's, and `check` sets the four voices' bars against each other.
 - Only `compare` calls Python, and it doesn't read hymn.txt. It compares the bars as they're written, and names the first difference in each.
