@@ -350,3 +350,133 @@ test "a breath waits for its note's last bare dash, but a rest has none" with sc
     }
   })
 }
+
+// Three verses and a chorus, in which the lower voices come in late.
+fn with_chorus(scene: fn()) {
+  with_hymn(() => {
+    write_file(
+      "pese/soprano.txt",
+      "| d : r | m : f | s._f : m / |\n| s : s | l : s / | f : r | m : d / ||\n",
+    )
+    write_file(
+      "pese/alto.txt",
+      "| s1 : t1 | d : d | t1 : d / |\n| m : m | f : m / | r : t1 | d : s1 / ||\n",
+    )
+    write_file(
+      "pese/tenor.txt",
+      "| m : s | s : l | s : s / |\n| 0 : 0 | f : s / | l : s | s : m / ||\n",
+    )
+    write_file(
+      "pese/bass.txt",
+      "| d : s1 | d : f1 | s1 : d / |\n| 0 : 0 | f1 : d / | f1 : s1 | s1 : d1 / ||\n",
+    )
+    write_file(
+      "pese/hymn.txt",
+      """
+        title: Pese
+        key: G
+        beats: 2
+
+        Ta-tou pe-pe-se nei
+
+        Tali:
+        [SA] ʻIa vi-i-a
+        [TB] Vi-ʻi
+        A-le-lu-ia
+
+        Le A-tu-a_ e
+
+        Fa-ʻa-fe-tai tā-tou
+
+        """,
+    )
+    scene()
+  })
+}
+
+test "a verse's sheet has the chorus after its own words" with scenarios {
+  with_chorus(() => {
+    expect run_command("sheet pese --verse 2") == CommandResult {
+      stdout: """
+        Pese
+        Verse 2, key G, 2 beats in a bar
+
+          1       2        3            4         5         6        7
+        S |d  :r  |m   :f  |s  ._f :m / |s   :s   |l   :s / |f  :r   |m   :d /  |
+           Le  A-  tu-  a   _       e    ʻIa  vi-  i-   a    A-  le-  lu-  ia
+        A |s1 :t1 |d   :d  |t1  -  :d / |m   :m   |f   :m / |r  :t1  |d   :s1 / |
+           Le  A-  tu-  a   _       e    ʻIa  vi-  i-   a    A-  le-  lu-  ia
+        T |m  :s  |s   :l  |s   -  :s / |0   :0   |f   :s / |l  :s   |s   :m /  |
+           Le  A-  tu-  a   _       e              Vi-  ʻi   A-  le-  lu-  ia
+        B |d  :s1 |d   :f1 |s1  -  :d / |0   :0   |f1  :d / |f1 :s1  |s1  :d1 / |
+           Le  A-  tu-  a   _       e              Vi-  ʻi   A-  le-  lu-  ia
+
+        """,
+    }
+
+    expect run_command("sheet pese --verse 4")
+      == CommandResult { exit_code: 2, stderr: "pese: there's no verse 4\n" }
+  })
+}
+
+test "a chorus that's out of place is refused, with its line" with scenarios {
+  (typed, reason) = each(
+    (
+      "Ta-tou\nTali:\nVi-ʻi\n",
+      "line 5: Tali: or Chorus: goes on a line of its own, after a blank line",
+    ),
+    (
+      "Ta-tou\n\nTali:\nVi-ʻi\n\nŌ mai\n\nTali:\nVi-ʻi\n",
+      "line 11: a hymn can have only one chorus",
+    ),
+  )
+  with_hymn(() => {
+    write_file("pese/hymn.txt", "title: Pese\nbeats: 2\n\n{typed}")
+    for command in ["check", "sheet"] {
+      expect run_command("{command} pese")
+        == CommandResult { exit_code: 2, stderr: "pese: hymn.txt: {reason}\n" }
+    }
+  })
+}
+
+// The end of the draft's second verse is the chorus. It fits after the rest of that verse, and
+// comes too late or too early after the others.
+test "a chorus typed once gives the same sheets as one typed in every verse" (
+  draft: Draft,
+  cut: u8,
+  place: u8,
+) with scenarios {
+  typed = draft.words() else return
+  [heading, first, second] = typed.trim().split_text("\n\n").list() else panic("it has two verses")
+  (opening, chorus) = cut_outside_repeat(second, cut)
+  verses: List<Text> = [opening, first, "ʻo"]
+  var blocks = copy verses
+  blocks.insert(Int(place) % 4, "Tali:\n{chorus}")
+  with_hymn(() => {
+    for voice in Voice.all {
+      write_file("pese/{voice.name}.txt", draft.score(voice).notation)
+    }
+
+    write_file("pese/hymn.txt", "{heading}\n\n{blocks.join("\n\n")}")
+    typed_once = run_command("sheet pese")
+    expect typed_once.exit_code != 2
+
+    retyped = verses.map(verse => "{verse}\n{chorus}")
+    write_file("pese/hymn.txt", "{heading}\n\n{retyped.join("\n\n")}")
+    expect run_command("sheet pese") == typed_once
+  })
+}
+
+// Cuts a verse's lines in two. If they can't be cut, they're all in the second part.
+fn cut_outside_repeat(verse: Str, choice: Int) -> (Text, Text) {
+  lines = verse.lines()
+  var cuts = List<Int>()
+  for at in 1..lines.size {
+    before = lines[..at].join("\n")
+    if before.count("|:") == before.count(":|") { cuts.push(at) }
+  }
+
+  if cuts.is_empty() { return ("ʻo", verse) }
+  at = cuts[choice % cuts.size]
+  (lines[..at].join("\n"), lines[at..].join("\n"))
+}

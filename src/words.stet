@@ -1,4 +1,5 @@
-// Reads hymn.txt, which has a heading and then the verses, with blank lines between them.
+// Reads hymn.txt, which has a heading, and then the verses and any chorus, with blank lines between
+// them.
 import unicode
 import ./music { Signs, Voice }
 import ./repeats
@@ -10,7 +11,7 @@ pub data Meter { beats: Int, pickup: Int = 0 } where 0 <= pickup < beats
 pub data Heading { title: Text, key: Text?, meter: Meter }
 pub data Line { voices: List<Voice>, syllables: List<Text> }
 
-// The lines are in the order that they're sung, with any repeats written out.
+// The lines are in the order that they're sung, with any repeats and the chorus written out.
 pub data Verse { number: Int, lines: List<Line> }
 
 pub data Words { heading: Heading, verses: List<Verse> }
@@ -49,13 +50,11 @@ fn TypedLine.mistake(self, reason: Str) -> BadWords {
 pub fn read_words(text: Str) -> Words {
   blocks = paragraphs(text)
   if blocks.size < 2 {
+    for block in blocks { refuse_stray_label(block) }
     fail BadWords { message: "it needs a heading, a blank line and a verse" }
   }
 
-  Words {
-    heading: read_heading(blocks[0]),
-    verses: List.filled_by(blocks.size - 1, at => read_verse(at + 1, blocks[at + 1])),
-  }
+  Words { heading: read_heading(blocks[0]), verses: read_verses(blocks[1..]) }
 }
 
 fn paragraphs(text: Str) -> List<List<TypedLine>> {
@@ -107,7 +106,39 @@ fn read_count(value: TypedLine) -> Int {
   fail value.mistake("expected a whole number of beats, from 1 up")
 }
 
-fn read_verse(number: Int, typed: [TypedLine]) -> Verse {
+fn read_verses(blocks: [List<TypedLine>]) -> List<Verse> {
+  var verses = List<Verse>(), chorus = List<Line>()
+  for block in blocks {
+    first = block[0]
+    if not chorus_labels.any(label => first.text.equals_no_case_ascii(label)) {
+      verses.push(Verse { number: verses.size + 1, lines: read_block(block) })
+      continue
+    }
+
+    if not chorus.is_empty() { fail first.mistake("a hymn can have only one chorus") }
+    if block.size == 1 { fail first.mistake("the chorus has no lines") }
+    if blocks.size == 1 { fail first.mistake("the chorus has no verse to follow") }
+    chorus = read_block(block[1..])
+  }
+
+  for edit verse in verses { verse.lines.extend(chorus) }
+  verses
+}
+
+const chorus_labels: List<Text> = ["tali:", "chorus:"]
+
+// A label in the wrong place would otherwise be sung as a word.
+fn refuse_stray_label(lines: [TypedLine]) {
+  for line in lines {
+    if chorus_labels.any(label => line.text.first_bytes(label.size).equals_no_case_ascii(label)) {
+      fail line.mistake("Tali: or Chorus: goes on a line of its own, after a blank line")
+    }
+  }
+}
+
+// Reads the lines of a verse or the chorus, whose repeat signs pair up among themselves.
+fn read_block(typed: [TypedLine]) -> List<Line> {
+  refuse_stray_label(typed)
   lines = typed.map(line => read_line(line))
   signs = typed.map(line => Signs {
     starts_repeat: line.text.starts_with("|:"),
@@ -121,7 +152,7 @@ fn read_verse(number: Int, typed: [TypedLine]) -> Verse {
     )
   }
 
-  Verse { number, lines: visits.map(visit => lines[visit.index]) }
+  visits.map(visit => lines[visit.index])
 }
 
 // Finds a :| that would go back to the :| before it, for a voice that didn't sing that line. The

@@ -135,3 +135,46 @@ test "a glottal stop or a long-vowel mark stays with a sound of its own word" {
     else panic("a syllable has a sound")
   expect line.contains(chars[min(at, sound)..=max(at, sound)].map(char => "{char}").join(""))
 }
+
+fn each_label() -> Str {
+  each("Tali:", "Chorus:", "tali:", "CHORUS:", "tALi:", " \tTali: ")
+}
+
+test "the chorus follows every verse and takes no number, wherever it's typed" {
+  var blocks: List<Text> = ["a", "e\ni"]
+  blocks.insert(each(0..=2), "{each_label()}\n|: [SA] o_\nu :|")
+  expect read_words(heading + blocks.join("\n\n"))
+    == read_words(heading + "a\n|: [SA] o_\nu :|\n\ne\ni\n|: [SA] o_\nu :|")
+}
+
+test "repeat signs pair up within the chorus, or within a verse" {
+  expect sung_by(:bass, "a\n\nTali:\no\nu :|") == "a / o / u / o / u"
+  expect sung_by(:bass, "Tali:\no\n\na :|") == "a / a / o"
+  expect sung_by(:bass, "[SA] a :|\n\nTali:\no :|") == "o / o"
+  expect refusal(heading + "|: a\n\nTali:\no :|") == "line 4: this |: has no :| of its own"
+  expect refusal(heading + "Tali:\n|: o\n\na :|") == "line 5: this |: has no :| of its own"
+}
+
+test "a second chorus, an empty one and one with no verse are refused" {
+  label = each_label()
+  expect refusal(heading + "Tali:\no\n\na\n\n{label}\no")
+    == "line 9: a hymn can have only one chorus"
+  expect refusal(heading + "a\n\n{label}{each("", "\n\no")}") == "line 6: the chorus has no lines"
+  expect refusal(heading + "{label}\no") == "line 4: the chorus has no verse to follow"
+}
+
+test "any other line that begins with a chorus's label is refused" {
+  label = each_label()
+  reason = "Tali: or Chorus: goes on a line of its own, after a blank line"
+  expect refusal(heading + "a\n{label}\no") == "line 5: {reason}"
+  expect refusal(heading + "a\n\n{label}{each(" o", "o", "|")}\nu") == "line 6: {reason}"
+  expect refusal(heading + "a\n\nTali:\n{label}\no") == "line 7: {reason}"
+  expect refusal("title: a\nbeats: 2\n{label}\no") == "line 3: {reason}"
+  expect refusal("{label}\no\n\n{heading}a") == "line 1: expected title:, key:, beats: or pickup:"
+}
+
+test "tali is still a word to sing" {
+  expect sung_by(:bass, "Tali\nTa-li: mai\n[B] Tali:\nTalī:")
+    == "Tali / Ta- li: mai / Tali: / Talī:"
+  expect sung_by(:bass, "Tali :|") == "Tali / Tali"
+}
