@@ -3,7 +3,7 @@ import ./helpers
 import ./music { Voice }
 
 fn in_three(notations: [Str], pickup: Int = 0) -> List<Text> {
-  misfits(helpers.parts_of(notations), Meter { beats: 3, pickup }).map(misfit => misfit.message)
+  misfits(helpers.parts_of(notations), Meter { beats: 3, pickup }).map(misfit => misfit.message())
 }
 
 test "only the voice with the wrong bar is named" {
@@ -106,11 +106,11 @@ test "a voice that differs from the other three is the only one named, with thei
           found = with_odd_voice(draft, odd, bars)
           expect found.is_empty() == (bars == planned)
           for misfit in found {
-            expect misfit.message.contains(", {odd.name}: ")
+            expect misfit.message().contains(", {odd.name}: ")
 
             // A bar is told the right length, unless it has that already.
             index = turns[misfit.first].index
-            asked = misfit.message.cut_text(" where ").1?.words().last()?.to_int()
+            asked = misfit.message().cut_text(" where ").1?.words().last()?.to_int()
             expect asked == if bars[index] == planned[index] { none } else { planned[index].beats }
           }
         }

@@ -10,8 +10,22 @@ pub data Part { voice: Voice, bars: List<SungBar> }
 
 pub data Hymn { heading: Heading, parts: List<Part>, verses: List<Verse> }
 
-// Something that doesn't fit, in the bars at these positions.
-pub data Misfit { first: Int, last: Int, message: Text }
+// What it is that doesn't fit.
+pub type Subject = beats | verse(Int)
+
+// Something that doesn't fit, in the bars at these positions. `place` is their name.
+pub data Misfit { first: Int, last: Int, place: Text, voice: Voice, subject: Subject, reason: Text }
+
+pub fn Misfit.message(self) -> Text {
+  claim result.contains(@voice.name) and result.contains(@reason)
+
+  subject = match @subject {
+    :beats => ""
+    :verse(number) => "verse {number} "
+  }
+
+  "{@place}, {@voice.name}: {subject}{@reason}"
+}
 
 pub fn Part.unfolded(voice: Voice, written: [Bar]) -> Part {
   claim if succeeds {
@@ -35,16 +49,16 @@ pub fn Part.unfolded(voice: Voice, written: [Bar]) -> Part {
 pub fn Part.visits(self) -> List<Visit> { @bars.map(sung => sung.visit) }
 
 // Names the bars by their written numbers, so that they can be found in the voice's file.
-pub fn Part.misfit(self, first: Int, last: Int, reason: Str) -> Misfit {
+pub fn Part.misfit(self, first: Int, last: Int, reason: Str, subject: Subject = :beats) -> Misfit {
   claim result.first == first and result.last == last
-  claim result.message.contains(@voice.name) and result.message.contains(reason)
+  claim result.voice == @voice and result.subject == subject and result.reason == reason
 
   from = @bars[first].visit.label()
   place = if first == last { "bar {from}" } else { "bars {from} to {@bars[last].visit.label()}" }
-  Misfit { first, last, message: "{place}, {@voice.name}: {reason}" }
+  Misfit { first, last, place, voice: @voice, subject, reason }
 }
 
 // Whether the misfit is in this voice's name, and takes in the bar at this position.
 pub spec fn names(misfit: Misfit, part: Part, position: Int) -> Bool {
-  misfit.first <= position <= misfit.last and misfit.message.contains(part.voice.name)
+  misfit.first <= position <= misfit.last and misfit.voice == part.voice
 }

@@ -38,7 +38,7 @@ fn misfits(path: Path) -> List<Text> {
     for part in hymn.parts { found.extend(Underlay(part, verse).misfits) }
   }
 
-  found.map(misfit => misfit.message)
+  found.map(misfit => misfit.message())
 }
 
 fn disagreements(hymn: Path) -> List<Text> {

@@ -34,7 +34,7 @@ pub fn Sheet.new(hymn: Hymn, verse: Verse, page_width: Int) -> Sheet {
   var paragraphs: List<Text> = [title(hymn.heading, verse)]
   paragraphs.append(systems(margin(hymn), bars, page_width))
   if not misfits.is_empty() {
-    paragraphs.push("! " + misfits.map(misfit => misfit.message).join("\n! "))
+    paragraphs.push("! " + misfits.map(misfit => misfit.message()).join("\n! "))
   }
 
   Sheet { text: paragraphs.join("\n\n"), misfits }

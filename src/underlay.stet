@@ -68,8 +68,8 @@ pub fn Underlay.new(part: Part, verse: Verse) -> Underlay {
 
     invariant names_wordless(misfits, part, placed, positions)
 
-    reason = "verse {verse.number} has no syllable for _ to carry, since the voice was silent"
-    misfits.push(part.misfit(positions[at], positions[at], reason))
+    reason = "has no syllable for _ to carry, since the voice was silent"
+    misfits.push(part.misfit(positions[at], positions[at], reason, :verse(verse.number)))
   }
 
   bars = into_bars(placed, sizes)
@@ -89,7 +89,7 @@ spec fn marks_before(part: Part, position: Int) -> Int {
 }
 
 spec fn quotes(misfit: Misfit, part: Part, phrase: Phrase) -> Bool {
-  misfit.message.contains(part.voice.name) and misfit.message.contains(phrase.left_over.join(" "))
+  misfit.voice == part.voice and misfit.reason.contains(phrase.left_over.join(" "))
 }
 
 spec fn only_notes_sing(placed: [Placed]) -> Bool {
@@ -208,15 +208,14 @@ fn miscount(part: Part, verse: Verse, phrase: Phrase, positions: [Int]) -> Misfi
     ", in the phrase from bar {part.bars[begins].visit.label()}"
   }
 
-  explanation = "verse {verse.number} {reason}{since}"
-  misfit = part.misfit(first, ends, explanation)
+  explanation = "{reason}{since}"
+  misfit = part.misfit(first, ends, explanation, :verse(verse.number))
 
-  // The quotation is inside the reason, which is inside the message.
+  // The quotation is inside the reason, which is inside the explanation.
   proof if not phrase.left_over.is_empty() {
     contains_middle(reason, "has no note for \"", phrase.left_over.join(" "), "\"")
-    contains_middle(explanation, "verse {verse.number} ", reason, since)
+    contains_middle(explanation, "", reason, since)
     contains_inner(explanation, reason, phrase.left_over.join(" "))
-    contains_inner(misfit.message, explanation, phrase.left_over.join(" "))
   }
 
   misfit

@@ -2,7 +2,7 @@ import ./helpers
 
 fn complaints(notation: Str, lines: Str) -> List<Text> {
   verse = words.read_words("title: Pese\nbeats: 2\n\n{lines}").verses[0]
-  Underlay(helpers.parts_of([notation])[0], verse).misfits.map(misfit => misfit.message)
+  Underlay(helpers.parts_of([notation])[0], verse).misfits.map(misfit => misfit.message())
 }
 
 test "words fit through repeats, endings and underscores" {
