@@ -25,6 +25,33 @@ pub fn expected(draft: Draft, verse: Int) -> List<Finding> {
   found
 }
 
+pub fn is_about_beats(reason: Str) -> Bool {
+  not reason.contains(": verse ") and not reason.contains(": each verse ")
+}
+
+// What check should list, given the reasons on each verse's sheet.
+pub fn listed_together(sheets: [List<Text>]) -> List<Text> {
+  var unlisted = sheets.map(reasons => reasons.filter(reason => not is_about_beats(reason)))
+  var listed = sheets[0].filter(is_about_beats)
+  for reason in replace(edit unlisted[0], []) {
+    matches = List.filled_by(sheets.size - 1, at => {
+      unlisted[at + 1].find(reason.replace(": verse 1 ", ": verse {at + 2} "))
+    })
+
+    if matches.is_empty() or matches.has(none) {
+      listed.push(reason)
+      continue
+    }
+
+    listed.push(reason.replace(": verse 1 ", ": each verse "))
+    for at, found in matches {
+      _ = unlisted[at + 1].remove(found else panic("it was found"))
+    }
+  }
+
+  listed + unlisted.flat_map(reasons => reasons)
+}
+
 fn bad_beats(draft: Draft, voice: Voice) -> List<Int> {
   score = draft.score(voice)
   var bad = List<Int>()

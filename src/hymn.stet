@@ -11,7 +11,7 @@ pub data Part { voice: Voice, bars: List<SungBar> }
 pub data Hymn { heading: Heading, parts: List<Part>, verses: List<Verse> }
 
 // What it is that doesn't fit.
-pub type Subject = beats | verse(Int)
+pub type Subject = beats | verse(Int) | each_verse
 
 // Something that doesn't fit, in the bars at these positions. `place` is their name.
 pub data Misfit { first: Int, last: Int, place: Text, voice: Voice, subject: Subject, reason: Text }
@@ -22,6 +22,7 @@ pub fn Misfit.message(self) -> Text {
   subject = match @subject {
     :beats => ""
     :verse(number) => "verse {number} "
+    :each_verse => "each verse "
   }
 
   "{@place}, {@voice.name}: {subject}{@reason}"

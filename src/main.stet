@@ -1,12 +1,11 @@
 import cli
 import io
 import printf
-import ./beats
+import ./checking
 import ./compare
 import ./folder { BadFile }
 import ./music { Voice }
 import ./sheet { Sheet }
-import ./underlay { Underlay }
 
 // Reads a choir's hymns in do-re-mi notation. Each hymn is a folder.
 type Command =
@@ -32,13 +31,7 @@ table Outcome  | exit_code: u8 {
 }
 
 fn misfits(path: Path) -> List<Text> {
-  hymn = folder.read_hymn(path)
-  var found = beats.misfits(hymn.parts, hymn.heading.meter)
-  for verse in hymn.verses {
-    for part in hymn.parts { found.extend(Underlay(part, verse).misfits) }
-  }
-
-  found.map(misfit => misfit.message())
+  checking.misfits(folder.read_hymn(path)).map(misfit => misfit.message())
 }
 
 fn disagreements(hymn: Path) -> List<Text> {

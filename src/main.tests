@@ -155,26 +155,27 @@ test "check and sheet name the same things, and exit alike" (draft: Draft) with 
       write_file("pese/{voice.name}.txt", draft.score(voice).notation)
     }
 
-    checked = run_command("check pese")
-    lines = checked.stdout.lines().map(line => "{line.trim_prefix("pese: ")}")
-    var shown = Set<Text>()
+    var by_verse = List<List<Text>>()
     for verse in 1..=drafts.verse_count {
       sheet = run_command("sheet pese --verse {verse}")
       reasons =
         sheet.stdout.lines().filter_map(line => line.strip_prefix("! ")).map(line => "{line}")
       expect reasons.size == findings.expected(draft, verse).size
       expect sheet.exit_code == if reasons.is_empty() { 0 } else { 1 }
-
-      // check names the beats once, and each sheet names them again.
-      expect reasons == lines.filter(
-        line => line.starts_with("bar")
-          and (line.contains(": verse {verse} ") or not line.contains(": verse "))
-      )
-      shown.extend(reasons)
+      by_verse.push(reasons)
     }
 
-    expect Set.of(lines) == if shown.is_empty() { Set.of<Text>(["everything fits"]) } else { shown }
+    checked = run_command("check pese")
+    lines = checked.stdout.lines().map(line => "{line.trim_prefix("pese: ")}")
+    shown = findings.listed_together(by_verse)
+    if shown.is_empty() { expect lines == ["everything fits"] } else { expect lines == shown }
     expect checked.exit_code == if shown.is_empty() { 0 } else { 1 }
+
+    // check names the beats once, and each sheet names them again.
+    for reasons in by_verse {
+      expect reasons.filter(findings.is_about_beats) == shown.filter(findings.is_about_beats)
+    }
+
     expect run_command("sheet pese").exit_code == checked.exit_code
   })
 }
@@ -479,4 +480,33 @@ fn cut_outside_repeat(verse: Str, choice: Int) -> (Text, Text) {
   if cuts.is_empty() { return ("ʻo", verse) }
   at = cuts[choice % cuts.size]
   (lines[..at].join("\n"), lines[at..].join("\n"))
+}
+
+// The bass has a syllable too many in the chorus, and the tenor one too few in verse 2.
+fn with_slips(scene: fn()) {
+  with_hymn(() => {
+    write_file("pese/soprano.txt", "| d : r / | m : d / |\n")
+    write_file("pese/alto.txt", "| s1 : t1 / | d : s1 / |\n")
+    write_file("pese/tenor.txt", "| m : s / | s : m / |\n")
+    write_file("pese/bass.txt", "| d : s1 / | d : d1 / |\n")
+    verses = "Ta-tou\n\n[SAB] Ō mai\n[T] Ō\n\nCHORUS:\n[SAT] Vi-ʻi\n[B] Vi-i-a\n"
+    write_file("pese/hymn.txt", "title: Pese\nbeats: 2\n\n{verses}")
+    scene()
+  })
+}
+
+test "check lists a slip in the chorus once, and a sheet names its own verse" with scenarios {
+  with_slips(() => {
+    expect run_command("check pese") == CommandResult {
+      exit_code: 1,
+      stdout: """
+        pese: bar 2, bass: each verse has no note for "a"
+        pese: bar 1, tenor: verse 2 has no syllable for 1 note
+
+        """,
+    }
+
+    expect run_command("sheet pese --verse 1").stdout
+      .ends_with("\n\n! bar 2, bass: verse 1 has no note for \"a\"\n")
+  })
 }
