@@ -1,6 +1,7 @@
 import cli
 import io
 import printf
+import ./book { Book }
 import ./checking
 import ./compare
 import ./folder { BadFile }
@@ -10,13 +11,20 @@ import ./sheet { Sheet }
 // Reads a choir's hymns in do-re-mi notation. Each hymn is a folder.
 type Command =
   | sheet(hymn: cli.File, SheetOptions)  // print a rehearsal sheet for each verse
+  | book(hymn: cli.File, BookOptions)  // print the notes once, with every verse beneath
   | check(hymns: Hymns)  // name the bars whose beats or words don't fit
   | compare(hymns: Hymns)  // compare each voice's notes with the older Python reader's
 
 data SheetOptions {
-  verse: Positive?,      // print only this verse
-  width: Positive = 80,  // the width of the page, in characters
+  verse: Positive?,                 // print only this verse
+  width: Positive = default_width,  // the width of the page, in characters
 }
+
+data BookOptions {
+  width: Positive = default_width,  // the width of the page, in characters
+}
+
+const default_width = 80
 
 Command is cli.Cli
 
@@ -95,10 +103,18 @@ fn print_sheets(name: cli.File, options: SheetOptions) -> Outcome {
   outcome
 }
 
+fn print_book(name: cli.File, options: BookOptions) -> Outcome {
+  hymn = folder.read_hymn(name.path()) catch failure { return refuse(name, failure.message) }
+  page = Book(hymn, options.width)
+  Console.print(page.text)
+  if page.misfits.is_empty() { :clean } else { :has_findings }
+}
+
 fn main() -> u8 {
   command = cli.read<Command>("hymns") catch e { return cli.report(e) }
   match command {
     :sheet(hymn, options) => print_sheets(hymn, options).exit_code
+    :book(hymn, options) => print_book(hymn, options).exit_code
     :check(hymns) => report_each(hymns, "everything fits", misfits)
     :compare(hymns) => report_each(hymns, "both readers find the same notes", disagreements)
   }

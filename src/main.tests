@@ -147,7 +147,7 @@ test "a sheet shows what doesn't fit, and the voices meet again at the next bar"
   })
 }
 
-test "check and sheet name the same things, and exit alike" (draft: Draft) with scenarios {
+test "check, sheet and book name the same things, and exit alike" (draft: Draft) with scenarios {
   typed = draft.words() else return
   with_hymn(() => {
     write_file("pese/hymn.txt", typed)
@@ -171,6 +171,11 @@ test "check and sheet name the same things, and exit alike" (draft: Draft) with 
     if shown.is_empty() { expect lines == ["everything fits"] } else { expect lines == shown }
     expect checked.exit_code == if shown.is_empty() { 0 } else { 1 }
 
+    page = run_command("book pese")
+    expect page.stdout.lines().filter_map(line => line.strip_prefix("! ")).map(line => "{line}")
+      == shown
+    expect page.exit_code == checked.exit_code
+
     // check names the beats once, and each sheet names them again.
     for reasons in by_verse {
       expect reasons.filter(findings.is_about_beats) == shown.filter(findings.is_about_beats)
@@ -188,7 +193,7 @@ test "sheet exits with 1 if any verse that it prints doesn't fit" with scenarios
   })
 }
 
-test "check and sheet refuse the same hymns, and print no part of them" with scenarios {
+test "check, sheet and book refuse the same hymns, and print no part of them" with scenarios {
   (file, text, reason) = each(
     ("alto.txt", "", "bar 1: there are no notes"),
     ("alto.txt", "d : r | m :  ", "bar 2: a note is missing (write 0 for a rest)"),
@@ -200,6 +205,7 @@ test "check and sheet refuse the same hymns, and print no part of them" with sce
     refusal = CommandResult { exit_code: 2, stderr: "pese: {file}: {reason}\n" }
     expect run_command("check pese") == refusal
     expect run_command("sheet pese") == refusal
+    expect run_command("book pese") == refusal
   })
 }
 
@@ -231,6 +237,7 @@ test "--width sets where the page breaks" with scenarios {
     expect run_command("sheet pese --verse 2 --width 32").stdout.count("S |") == 1
     expect run_command("sheet pese --verse 2 --width 31").stdout.count("S |") == 2
     expect run_command("sheet pese --width 0").exit_code == 2
+    expect run_command("book pese --width 0").exit_code == 2
   })
 }
 
@@ -246,7 +253,7 @@ test "a bar line that's missing at the end of a line is asked about" with scenar
   with_hymn(() => {
     write_file("pese/{file}", text)
     stderr = "pese: {file}: bar 2: {reason} (is a bar line missing?)\n"
-    for command in ["check", "sheet", "compare"] {
+    for command in ["check", "sheet", "book", "compare"] {
       expect run_command("{command} pese") == CommandResult { exit_code: 2, stderr }
     }
   })
@@ -387,7 +394,7 @@ fn with_chorus(scene: fn()) {
 
         Le A-tu-a_ e
 
-        Fa-ʻa-fe-tai tā-tou
+        Fa-ʻa-fe-tai ta\u{304}-tou
 
         """,
     )
@@ -433,7 +440,7 @@ test "a chorus that's out of place is refused, with its line" with scenarios {
   )
   with_hymn(() => {
     write_file("pese/hymn.txt", "title: Pese\nbeats: 2\n\n{typed}")
-    for command in ["check", "sheet"] {
+    for command in ["check", "sheet", "book"] {
       expect run_command("{command} pese")
         == CommandResult { exit_code: 2, stderr: "pese: hymn.txt: {reason}\n" }
     }
@@ -508,5 +515,162 @@ test "check lists a slip in the chorus once, and a sheet names its own verse" wi
 
     expect run_command("sheet pese --verse 1").stdout
       .ends_with("\n\n! bar 2, bass: verse 1 has no note for \"a\"\n")
+  })
+}
+
+test "the book stacks the verses, and prints the chorus once for each group" with scenarios {
+  with_chorus(() => {
+    expect run_command("book pese --width 44") == CommandResult {
+      stdout: """
+        Pese
+        3 verses, key G, 2 beats in a bar
+
+          1         2         3
+        S |d   :r   |m   :f   |s   ._f :m / |
+        A |s1  :t1  |d   :d   |t1   -  :d / |
+        T |m   :s   |s   :l   |s    -  :s / |
+        B |d   :s1  |d   :f1  |s1   -  :d / |
+        1  Ta-  tou  pe-  pe-  se       nei
+        2  Le   A-   tu-  a    _        e
+        3  Fa-  ʻa-  fe-  tai  ta\u{304}-      tou
+
+          4         5         6        7
+        S |s   :s   |l   :s / |f  :r   |m   :d /  |
+        A |m   :m   |f   :m / |r  :t1  |d   :s1 / |
+           ʻIa  vi-  i-   a    A-  le-  lu-  ia
+        T |0   :0   |f   :s / |l  :s   |s   :m /  |
+        B |0   :0   |f1  :d / |f1 :s1  |s1  :d1 / |
+                     Vi-  ʻi   A-  le-  lu-  ia
+
+        """,
+    }
+  })
+}
+
+test "in the book, a voice with no words doesn't read another's" with scenarios {
+  with_hymn(() => {
+    write_file("pese/soprano.txt", "| d : r | m : - / |\n")
+    write_file("pese/alto.txt", "| s1 : - . t1 | d : - / |\n")
+    write_file("pese/tenor.txt", "| 0 : 0 | 0 : 0 / |\n")
+    write_file("pese/bass.txt", "| d : s1 | d1 : - / |\n")
+    verses = "[SAB] Ō mai ia\n\n[SA] Lē A-lo\n[B] Ō mai ia\n"
+    write_file("pese/hymn.txt", "title: Pese\nbeats: 2\n\n{verses}")
+    expect run_command("book pese") == CommandResult {
+      stdout: """
+        Pese
+        2 verses, 2 beats in a bar
+
+          1             2
+        S |d  :r    -   |m  :- / |
+        1  Ō   mai       ia
+        2  Lē  A-        lo
+        A |s1 :-   .t1  |d  :- / |
+        1  Ō        mai  ia
+        2  Lē       A-   lo
+        T |0  :0        |0  :0 / |
+
+        B |d  :s1   -   |d1 :- / |
+           Ō   mai       ia
+
+        """,
+    }
+  })
+}
+
+test "the book shows what doesn't fit in any verse" with scenarios {
+  with_slips(() => {
+    expect run_command("book pese") == CommandResult {
+      exit_code: 1,
+      stdout: """
+        Pese
+        2 verses, 2 beats in a bar
+
+          1 !        2 !
+        S |d   :r /  |m   :d /  |
+        A |s1  :t1 / |d   :s1 / |
+        1  Ta-  tou   Vi-  ʻi
+        2  Ō    mai   Vi-  ʻi
+        T |m   :s /  |s   :m /  |
+        1  Ta-  tou   Vi-  ʻi
+        2  Ō    ?     Vi-  ʻi
+        B |d   :s1 / |d   :d1 / |
+        1  Ta-  tou   Vi-  i-
+        2  Ō    mai   Vi-  i-
+
+        ! bar 2, bass: each verse has no note for "a"
+        ! bar 1, tenor: verse 2 has no syllable for 1 note
+
+        """,
+    }
+  })
+}
+
+test "the book's margin widens for a tenth verse" with scenarios {
+  with_hymn(() => {
+    for voice in Voice.all {
+      write_file("pese/{voice.name}.txt", "| d : r / |: m : d / :|\n")
+    }
+
+    verses = "Ta-tou,Ō mai,Le-lei,Ie-sū,Tu-pu,Ta-mā,A-lo,ʻOe lo,Pe-se,O-la\n".replace(",", "\n\n")
+    write_file("pese/hymn.txt", "title: Pese\nbeats: 2\n\ntali:\nVi-ʻi :|\n\n{verses}")
+    expect run_command("book pese --width 26") == CommandResult {
+      stdout: """
+        Pese
+        10 verses, 2 beats in a bar
+
+           1         2
+        S  |d   :r / |m   :d / |
+        A  |d   :r / |m   :d / |
+        T  |d   :r / |m   :d / |
+        B  |d   :r / |m   :d / |
+        1   Ta-  tou  Vi-  ʻi
+        2   Ō    mai  Vi-  ʻi
+        3   Le-  lei  Vi-  ʻi
+        4   Ie-  sū   Vi-  ʻi
+        5   Tu-  pu   Vi-  ʻi
+        6   Ta-  mā   Vi-  ʻi
+        7   A-   lo   Vi-  ʻi
+        8   ʻOe  lo   Vi-  ʻi
+        9   Pe-  se   Vi-  ʻi
+        10  O-   la   Vi-  ʻi
+
+           2 (again)
+        S  |m   :d / |
+        A  |m   :d / |
+        T  |m   :d / |
+        B  |m   :d / |
+            Vi-  ʻi
+
+        """,
+    }
+
+    expect run_command("book pese --width 24").stdout.contains("S  |d   :r / |m   :d / |\n")
+    expect run_command("book pese --width 23").stdout.contains("S  |d   :r / |\n")
+  })
+}
+
+test "the book of one verse has no numbers, and voices that rest share an empty row"
+    with scenarios {
+  with_hymn(() => {
+    for voice in Voice.all {
+      write_file("pese/{voice.name}.txt", if voice is :soprano | :alto { "d : r" } else { "0 : 0" })
+    }
+
+    write_file("pese/hymn.txt", "title: Pese\nbeats: 2\n\n[SA] Ō mai")
+    expect run_command("book pese") == CommandResult {
+      stdout: """
+        Pese
+        1 verse, 2 beats in a bar
+
+          1
+        S |d :r   |
+        A |d :r   |
+           Ō  mai
+        T |0 :0   |
+        B |0 :0   |
+
+
+        """,
+    }
   })
 }
