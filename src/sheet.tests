@@ -28,12 +28,12 @@ fn compose(tune: Tune, breaths: [Bool]) -> (Text, List<Event>) {
   (notation, events)
 }
 
-const between_notes = " |:.,/SATB"
+pub const between_notes = " |:.,/SATB"
 
-data Token { system: Int, column: Int, text: Text }
+pub data Token { system: Int, column: Int, text: Text }
 
 // Reads one row of every system, counting no room for a combining macron.
-fn tokens(page: [Text], row: Int, separators: Str) -> List<Token> {
+pub fn tokens(page: [Text], row: Int, separators: Str) -> List<Token> {
   var found = List<Token>()
   for system, text in page {
     var column = 0, is_new = true
@@ -53,13 +53,13 @@ fn tokens(page: [Text], row: Int, separators: Str) -> List<Token> {
 }
 
 // After the title's three lines, each system has nine rows and a blank line.
-fn systems_in(text: Str) -> List<Text> {
+pub fn systems_in(text: Str) -> List<Text> {
   lines = text.split('\n').filter(line => not line.starts_with("!"))
   lines[3..].chunks(10).map(rows => rows.join("\n"))
 }
 
 // Notes share a column if they begin together, and otherwise the earlier is printed first.
-fn expect_in_time(everyone: [(Event, Token)]) {
+pub fn expect_in_time(everyone: [(Event, Token)]) {
   in_order = everyone.sorted_by(((event, _)) => (event.bar, event.time))
   for at in 1..in_order.size {
     (event, token) = in_order[at - 1]
@@ -81,7 +81,7 @@ fn expect_within(page: [Text], width: Int) {
 }
 
 // Each breath is one space after its mark and all of that mark's bare dashes, and there's no other.
-fn expect_breaths(text: Str, voice: Int, events: [Event]) {
+pub fn expect_breaths(text: Str, voice: Int, events: [Event]) {
   page = systems_in(text)
   expect tokens(page, 2 + 2 * voice, " ").all(word => not word.text.has('/'))
 
@@ -207,7 +207,7 @@ test "each voice's own words are under its notes, through breaths, repeats and e
 }
 
 // Reads what's over each bar, which runs from its bar line to the next.
-fn headings(page: [Text]) -> List<Text> {
+pub fn headings(page: [Text]) -> List<Text> {
   var found = List<Text>()
   for system in page {
     rows = system.lines()

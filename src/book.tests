@@ -1,0 +1,180 @@
+// Prints generated hymns, and reads each verse back off the page to set it against its own sheet.
+import ./drafts { Draft }
+import ./findings
+import ./helpers
+import ./music { Voice }
+import ./sheet { Sheet }
+import ./words
+
+// Which of a draft's two verses each verse is. Ten or more need a wider margin.
+type Picks = List<Bool> where 1 <= it.size <= 11
+
+fn hymn_of(draft: Draft, picks: Picks) -> Hymn? {
+  blocks = (try draft.words()).split_text("\n\n").list()
+  verses = picks.map(is_first => blocks[if is_first { 1 } else { 2 }])
+  typed = words.read_words("{blocks[0]}\n\n{verses.join("\n\n")}")
+  scores = Voice.all.map(voice => draft.score(voice))
+  parts = helpers.parts_of(scores.map(score => score.notation[..]))
+  Hymn { heading: typed.heading, parts, verses: typed.verses }
+}
+
+// Cuts the page into systems. Each begins with the row above the soprano's notes.
+fn read_systems(page: Str, margin: Int) -> List<List<Row>> {
+  lines = page.split('\n').filter(line => not line.starts_with("! "))[3..]
+  var systems = List<List<Row>>()
+  for at, line in lines {
+    if lines.get(at + 1) is some(next) and next.starts_with("S") {
+      if at > 0 { expect systems[systems.size - 1].pop() == Row { text: "" } }
+      systems.push([])
+    }
+
+    padded = line.pad_end(margin)
+    systems[systems.size - 1].push(Row {
+      label: padded[..margin].trim_end(),
+      text: padded[margin..],
+    })
+  }
+
+  if page.contains("\n! ") { expect systems[systems.size - 1].pop() == Row { text: "" } }
+  systems
+}
+
+fn is_notes(row: Row) -> Bool { row.text.starts_with("|") }
+
+fn find_notes(system: [Row], voice: Voice) -> Int {
+  system.find_where(row => row.label == voice.letter) else panic("every voice has its notes")
+}
+
+// The rows from here to the next row of notes.
+fn words_from(rows: [Row]) -> List<Row> { rows[..rows.find_where(is_notes) else rows.size] }
+
+// What a singer reads for each verse: the first words beneath their notes.
+fn first_words(system: [Row], voice: Voice, verse_count: Int) -> List<Text> {
+  below = system[find_notes(system, voice)..]
+  rows =
+    words_from(below[below.find_where(row => not is_notes(row)) else panic("there are words")..])
+  if rows.size == 1 and rows[0].label == "" { return List.filled(verse_count, rows[0].text) }
+  expect rows.map(row => row.label) == List.filled_by(verse_count, at => "{at + 1}")
+  rows.map(row => row.text)
+}
+
+// Copies one verse off the page, in the form of a sheet.
+fn as_sheet(systems: [List<Row>], verse: Int, verse_count: Int) -> Text {
+  var text = "title\nverse"
+  for system in systems {
+    text.add("\n\n  {system[0].text}")
+    for voice in Voice.all {
+      text.add("\n{voice.letter} {system[find_notes(system, voice)].text}")
+      text.add("\n  {first_words(system, voice, verse_count)[verse]}")
+    }
+  }
+
+  text
+}
+
+// Each of a voice's notes and bare dashes, with the word beneath it. No word is under anything
+// else.
+fn sung(text: Str, voice: Int) -> List<(Text, Text?)> {
+  page = sheet.systems_in(text)
+  under = sheet.tokens(page, 2 + 2 * voice, " ")
+  pairs = sheet.tokens(page, 1 + 2 * voice, sheet.between_notes).map(note => {
+    (
+      note.text,
+      under.first_where(word => (word.system, word.column) == (note.system, note.column))?.text,
+    )
+  })
+
+  expect pairs.count(pair => pair.1 is not none) == under.size
+  pairs
+}
+
+test "the first words beneath a voice's notes are those of each verse's own sheet" (
+  draft: Draft,
+  picks: Picks,
+  width: u8,
+) {
+  hymn = hymn_of(draft, picks) else return
+  systems = read_systems(Book(hymn, width).text, if picks.size < 10 { 2 } else { 3 })
+  for at, verse in hymn.verses {
+    own = Sheet(hymn, verse, width).text
+    copied = as_sheet(systems, at, picks.size)
+    for voice in 0..4 { expect sung(copied, voice) == sung(own, voice) }
+  }
+}
+
+test "the page prints no row that its two rules leave out, and fills its width" (
+  draft: Draft,
+  picks: Picks,
+  width: u8,
+) {
+  hymn = hymn_of(draft, picks) else return
+  margin = if picks.size < 10 { 2 } else { 3 }
+  systems = read_systems(Book(hymn, width).text, margin)
+  for at, system in systems {
+    for row, voice in Voice.all {
+      read = first_words(system, voice, picks.size)
+      is_as_next =
+        Voice.all.get(row + 1) is some(next) and first_words(system, next, picks.size) == read
+      printed = words_from(system[find_notes(system, voice) + 1..]).map(each => each.label)
+      if is_as_next {
+        expect printed.is_empty()
+      } else {
+        expect (printed == [""]) == (Set.of(read).size == 1)
+      }
+    }
+
+    // Only a lone bar may be too wide, and the next bar wouldn't have fitted.
+    notes = system[1].text
+    expect margin + notes.size <= width or notes.count("|") == 2
+    if systems.get(at + 1) is some(next) {
+      expect margin + notes.size + 1 + next[1].text[1..].cut('|').0.size > width
+    }
+  }
+}
+
+test "the page keeps time, shows each breath, and has a ! wherever a sheet does" (
+  draft: Draft,
+  picks: Picks,
+  width: u8,
+) {
+  hymn = hymn_of(draft, picks) else return
+  text = Book(hymn, width).text
+  copied = as_sheet(read_systems(text, if picks.size < 10 { 2 } else { 3 }), 0, picks.size)
+  page = sheet.systems_in(copied.replace(" -", "  "))
+  var everyone = List<(drafts.Event, sheet.Token)>()
+  for row, voice in Voice.all {
+    events = draft.score(voice).events
+    sheet.expect_breaths(copied, row, events)
+    notes = sheet.tokens(page, 1 + 2 * row, sheet.between_notes)
+    for at, event in events { everyone.push((event, notes[at])) }
+  }
+
+  sheet.expect_in_time(everyone)
+
+  sheets = hymn.verses.map(verse => Sheet(hymn, verse, width).text)
+  on_sheets = sheets.map(own => sheet.headings(sheet.systems_in(own)))
+  expect sheet.headings(page) == List.filled_by(on_sheets[0].size, bar => {
+    is_named = on_sheets.any(headings => headings[bar].ends_with(" !"))
+    "{on_sheets[0][bar].trim_suffix(" !")}{if is_named { " !" } else { "" }}"
+  })
+
+  expect reasons(text) == findings.listed_together(sheets.map(own => reasons(own)))
+}
+
+fn reasons(page: Str) -> List<Text> {
+  page.lines().filter_map(line => line.strip_prefix("! ")).map(line => "{line}")
+}
+
+fn rows_of(notations: [Str], verses: Str) -> List<Text> {
+  typed = words.read_words("title: Pese\nbeats: 2\n\n{verses}")
+  hymn = Hymn { heading: typed.heading, parts: helpers.parts_of(notations), verses: typed.verses }
+  Book(hymn, 80).text.lines()[4..].map(line => "{line}")
+}
+
+test "rows differ by a ?, a _, a macron's spelling or the columns of their words" {
+  expect rows_of(["d : r", "d : 0"], "a")[..4] == ["S |d :r |", "   a  ?", "A |d :0 |", "   a"]
+  expect rows_of(["d : r", "d : _r"], "[S] a_\n[A] a")
+    == ["S |d :r  |", "   a  _", "A |d :_r |", "   a"]
+  expect rows_of(["d : 0", "0 : d"], "a") == ["S |d :0 |", "   a", "A |0 :d |", "      a"]
+  expect rows_of(["d : -"], "\u{101}\n\na\u{304}") == ["S |d :- |", "1  \u{101}", "2  a\u{304}"]
+}
