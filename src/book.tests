@@ -6,16 +6,27 @@ import ./music { Voice }
 import ./sheet { Sheet }
 import ./words
 
-// Which of a draft's two verses each verse is. Ten or more need a wider margin.
-type Picks = List<Bool> where 1 <= it.size <= 11
+// Each voice sings the draft's first verse or its second, and the verses go round these choices. So
+// two voices may agree in one verse and not in another. Ten verses need a wider margin.
+data Picks { size: Int, choices: List<[Bool; 4]> } where 1 <= size <= 12 and 1 <= choices.size <= 3
 
 fn hymn_of(draft: Draft, picks: Picks) -> Hymn? {
-  blocks = (try draft.words()).split_text("\n\n").list()
-  verses = picks.map(is_first => blocks[if is_first { 1 } else { 2 }])
-  typed = words.read_words("{blocks[0]}\n\n{verses.join("\n\n")}")
+  typed = words.read_words(try draft.words())
+  verses = List.filled_by(picks.size, at => {
+    var lines = List<words.Line>()
+    for row, voice in Voice.all {
+      chosen = typed.verses[if picks.choices[at % picks.choices.size][row] { 0 } else { 1 }]
+      for syllables in chosen.lines_for(voice) {
+        lines.push(words.Line { voices: [voice], syllables })
+      }
+    }
+
+    words.Verse { number: at + 1, lines }
+  })
+
   scores = Voice.all.map(voice => draft.score(voice))
   parts = helpers.parts_of(scores.map(score => score.notation[..]))
-  Hymn { heading: typed.heading, parts, verses: typed.verses }
+  Hymn { heading: typed.heading, parts, verses }
 }
 
 // Cuts the page into systems. Each begins with the row above the soprano's notes.
