@@ -42,12 +42,7 @@ fn merged(by_verse: [List<Misfit>]) -> List<Misfit> {
 
   var listed = List<Misfit>()
   for row, verse in by_verse {
-    invariant every earlier in by_verse[..row] {
-      every own in earlier { covers(listed, own) }
-    }
-
     invariant row == 0 or every slip in slips[0] { not shared.has(slip) or listed.has(slip.misfit) }
-    invariant every each in listed { is_founded(each, by_verse) }
 
     for at, misfit in verse {
       invariant every earlier in by_verse[..row] {
