@@ -14,6 +14,10 @@ grep -qxF 'S |d     :r   :m   :m |f  :l  :s   ._f :m / |m  :s  :f   :m   |' shee
 grep -qxF '   Faʻa-  fe-  tai  i  le  A-  tu-      a    Lē  na  tā-  tou' sheet
 grep -qxF '  5 (again)                     7' sheet
 
+# README.md shows the sample's whole page, down to the blank line before the text goes on.
+"$PROGRAM" book pese > page
+sed -n '/^    Faʻafetai i le Atua$/,/^[^ ]/p' "$project/README.md" | sed '$d' | sed '$d; s/^    //' | diff - page
+
 # A hymn with as many bars as a whole book.
 for voice in soprano alto tenor bass; do yes '|: d : r._m : 0 : s / :|' | head -n 10000 | store long $voice; done
 printf 'title: Long\nbeats: 4\n\n' > long/hymn.txt
@@ -23,3 +27,17 @@ yes '|: ʻIa mā-lō :|' | head -n 10000 >> long/hymn.txt
 "$PROGRAM" sheet long > sheet
 test "$(grep -o 'lō' sheet | wc -l)" -eq 80000
 test "$(grep -o ':s /' sheet | wc -l)" -eq 80000
+
+# The same tune with three verses, and a chorus for its second half that lacks a syllable a line.
+{
+  printf 'title: Long\nbeats: 4\n\nTali:\n'
+  yes '|: A-le :|' | head -n 5000
+  for word in mā-lō pe-se o-la; do echo; yes "|: ʻIa $word :|" | head -n 5000; done
+} > long/hymn.txt
+status=0
+"$PROGRAM" book long > page || status=$?
+test $status -eq 1
+test "$(grep '^1 ' page | grep -o 'lō' | wc -l)" -eq 10000
+test "$(grep -o ':s /' page | wc -l)" -eq 80000
+test "$(grep -c '^! ' page)" -eq 40000
+test "$(grep -c '^! .*: each verse has no syllable for 1 note$' page)" -eq 40000
