@@ -1,13 +1,13 @@
 # Notes
 
 ## Open questions
-- Should a finding that a verse has twice, word for word, be listed twice as `each verse`? That takes two like slips in one bar of one voice. For now they count as two findings, as on a sheet, so that mending one doesn't uncover another. If only some verses have the second, it's listed under their own numbers.
+- Should `--no-punctuation` take out single quotes? The ticket says that quotation marks go, but `'`, `‘` and `’` are also typed for the glottal stop, which rule 4 keeps. For now one stays wherever it could be a glottal stop, so `Fa'a` and `‘Ia` are safe, but `‘A-men’` keeps its quotes and `heav’n` its apostrophe. If every hymn had `ʻ` for its glottal stops, they could all go.
 
 ## Rules that must always hold
 1. Notes that sound together share a column, with each syllable under its own note.
 2. No syllable is placed on a rest.
 3. No syllable is dropped or moved out of order to make a verse fit. What doesn't fit is shown.
-4. Long-vowel marks and glottal stop letters stay exactly as they were typed.
+4. Long-vowel marks and glottal stop letters stay exactly as they were typed, even with `--no-punctuation`.
 5. Unfolding the repeats loses no bar.
 6. A bar whose words or beats don't fit is named.
 7. The new reader finds the same notes as the Python one.
@@ -16,6 +16,7 @@
 10. On the hymn-book page, the first words beneath a voice's notes give it, for every verse, exactly the syllables that the verse's own sheet does, under the same notes.
 11. A chorus typed once gives the same sheets as the same chorus typed in every verse. Its repeat signs pair up within it, so one that repeats from its own start needs a `|:` when it's typed in a verse.
 12. Nothing that a verse's sheet names as not fitting is missing from the page or from `check`.
+13. With `--no-punctuation`, every syllable is under the same note as without it, and the same bars are named.
 
 ## Other rules
 - The notation is what README.md defines. Anything else is refused, not guessed at.
@@ -42,10 +43,13 @@
 - A message that quotes a voice's notation, from the command or the Python module, shows each run of spaces, tabs and line breaks as one space. It adds `(is a bar line missing?)` just when there was a line break inside the quotation. A lone carriage return counts as one there.
 - A line is refused if a space parts a glottal stop or a long-vowel mark from its letter, as in `le ʻ a-va`, since the mark could end up on another word. A single quote counts as a glottal stop.
 - `fa-ʻ-a` is printed as typed, so the `ʻ` is under the note before its vowel.
+- With `--no-punctuation`, a `'`, `‘` or `’` goes only if it has nothing beside it in its syllable but other punctuation, not counting a dividing hyphen or `_`. So `fa-'-a` keeps it, `men!’` loses it, and `‘‘Ia` loses the first. Look-alikes such as `′` and `‛` always go.
+- The hyphens and dashes that `--no-punctuation` keeps are the kinds that divide syllables, `-` and U+2010 to U+2014, even at either end of a line. Other dashes go. Digits, and symbols such as `+` and `~`, aren't punctuation.
 - A bar that's wider than the page is printed whole.
 - The hymn-book page's margin is one character wider than the highest verse number, in every system, and counts toward the page's width.
-- The page compares rows of words exactly as they were typed, so a macron that's typed in two ways makes two different rows. The words of a hymn with one verse have no number.
+- The page compares rows of words exactly as they're printed, so a macron that's typed in two ways makes two different rows. The words of a hymn with one verse have no number.
 - Neighboring voices with no words in a system share one empty row, under the lowest of them. The bass's is printed too, before the blank line that ends the system.
 - `check` and `book` list the beats' findings first, and then each verse's, from the soprano down. One that all of two or more verses have is listed where verse 1's would be, as `each verse`. One that only some have is listed for each of them.
+- Two like slips in one bar of one voice are two findings, even if they read the same, so `each verse` can be listed twice. If only some verses have the second, it's listed under their own numbers.
 - The notes are compared in two senses. `compare` sets the new reader's against the Python reader's, and `check` sets the four voices' bars against each other.
 - Only `compare` calls Python, and it doesn't read hymn.txt. It compares the bars as they're written, and names the first difference in each.
