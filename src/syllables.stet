@@ -21,9 +21,11 @@ pub fn has_loose_mark(line: Str) -> Bool {
 
 // Whether this could stand for a glottal stop or a long vowel. People type quotes for the first.
 fn is_mark(char: Char) -> Bool {
-  char is '\'' | '‘' | '’'
+  is_single_quote(char)
     or unicode.category(char) is :modifier_letter | :modifier_symbol | :nonspacing_mark
 }
+
+fn is_single_quote(char: Char) -> Bool { char is '\'' | '‘' | '’' }
 
 fn begins_with_combining_mark(word: Str) -> Bool {
   word.chars.first() is some(char) and unicode.category(char) is :nonspacing_mark
@@ -112,6 +114,28 @@ pub fn split(line: Str) -> List<Text> {
   prove ends_of(syllables + [syllable]) == ends_of(syllables) + [unspaced_count(chars, chars.size)]
   if not syllable.is_empty() { syllables.push(syllable) }
   syllables
+}
+
+// Takes the punctuation out of a syllable, but for its hyphens and underscores.
+pub fn bare(syllable: Str) -> Text {
+  chars = syllable.char_list()
+  var kept = ""
+  for at, char in chars {
+    if not is_punctuation(char) or could_be_glottal_stop(chars, at) { kept.push_char(char) }
+  }
+
+  kept
+}
+
+// What divides syllables doesn't count.
+fn is_punctuation(char: Char) -> Bool {
+  not ends_syllable(char) and unicode.category(char).label.starts_with("P")
+}
+
+// A single quote is only sure to be a quotation mark if punctuation parts it from its word.
+fn could_be_glottal_stop(chars: [Char], at: Int) -> Bool {
+  is_single_quote(chars[at])
+    and [at - 1, at + 1].any(beside => chars.get(beside) is some(char) and not is_punctuation(char))
 }
 
 spec fn spelling(syllables: [Text]) -> [Char] {
