@@ -1,20 +1,20 @@
 // Draws the hymn-book page: the notes once, with every verse's words beneath.
 import ./checking
 import ./hymn { Hymn, Misfit }
-import ./layout { Row, Stave }
+import ./layout { Row, Stave, Wording }
 import ./sheet { Sheet }
 import ./underlay { Underlay }
 import ./words { Verse }
 
 pub data Book { text: Text, misfits: List<Misfit> }
 
-pub fn Book.new(hymn: Hymn, page_width: Int) -> Book {
+pub fn Book.new(hymn: Hymn, page_width: Int, wording: Wording = :as_typed) -> Book {
   claim result.misfits == checking.misfits(hymn)
 
   misfits = checking.misfits(hymn)
   underlays = hymn.verses.map(verse => hymn.parts.map(part => Underlay(part, verse)))
   margin = "{hymn.verses.size}".size + 1
-  printed = layout.systems(hymn, underlays, misfits, page_width - margin)
+  printed = layout.systems(hymn, underlays, misfits, page_width - margin, wording)
     .map(system => { system.text(words_to_print(system.staves), margin) })
 
   verses = hymn.verses.size.with_noun("verse", "verses")
@@ -22,11 +22,12 @@ pub fn Book.new(hymn: Hymn, page_width: Int) -> Book {
 }
 
 // Nothing that a verse's sheet names is missing from the page's list, which is check's too.
-pub proof fn names_what_sheets_do(hymn: Hymn, verse: Verse, page_width: Int) {
+pub proof fn names_what_sheets_do(hymn: Hymn, verse: Verse, page_width: Int, wording: Wording) {
   require hymn.verses.has(verse)
-  require Sheet(hymn, verse, page_width) returns _ and Book(hymn, page_width) returns _
-  claim every misfit in Sheet(hymn, verse, page_width).misfits {
-    checking.covers(Book(hymn, page_width).misfits, misfit)
+  require Sheet(hymn, verse, page_width, wording) returns _
+    and Book(hymn, page_width, wording) returns _
+  claim every misfit in Sheet(hymn, verse, page_width, wording).misfits {
+    checking.covers(Book(hymn, page_width, wording).misfits, misfit)
   }
 }
 

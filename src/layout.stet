@@ -4,6 +4,7 @@ import ./columns { Cell }
 import ./fitting { Placed }
 import ./hymn { Hymn, Misfit }
 import ./music { Mark, Voice }
+import ./syllables
 import ./underlay { Underlay }
 import ./words { Heading }
 
@@ -16,8 +17,17 @@ pub data System { numbers: Text, staves: List<Stave> }
 // The label stands in the margin.
 pub data Row { label: Text = "", text: Text }
 
+// How the syllables are printed.
+pub type Wording = as_typed | bare
+
 // Each verse has an underlay for each voice. `room` is the page's width without its margin.
-pub fn systems(hymn: Hymn, verses: [List<Underlay>], misfits: [Misfit], room: Int) -> List<System> {
+pub fn systems(
+  hymn: Hymn,
+  verses: [List<Underlay>],
+  misfits: [Misfit],
+  room: Int,
+  wording: Wording,
+) -> List<System> {
   var flagged = Set<Int>()
   for misfit in misfits {
     for position in misfit.first..=misfit.last { flagged.add(position) }
@@ -26,7 +36,7 @@ pub fn systems(hymn: Hymn, verses: [List<Underlay>], misfits: [Misfit], room: In
   bar_count = hymn.parts.map(part => part.bars.size).max() else panic("a hymn has voices")
   bars = List.filled_by(bar_count, position => {
     flag = if flagged.has(position) { " !" } else { "" }
-    draw_bar("{bar_label(hymn, position)}{flag}", verses, position)
+    draw_bar("{bar_label(hymn, position)}{flag}", verses, position, wording)
   })
 
   fill_systems(bars, room).map(system => into_staves(system, hymn, verses.size))
@@ -78,7 +88,7 @@ fn Block.add(edit self, right: Block, gap: Int = 0) {
   for at, row in right.rows { @rows[at].add(unicode.pad_end(row, width)) }
 }
 
-fn draw_bar(label: Str, verses: [List<Underlay>], position: Int) -> Block {
+fn draw_bar(label: Str, verses: [List<Underlay>], position: Int, wording: Wording) -> Block {
   // Every verse has the same notes, and a voice that has ended has none.
   marks: List<List<Mark>> =
     verses[0].map(voice => voice.bars.get(position).map(bar => bar.map(item => item.mark)) else [])
@@ -91,7 +101,11 @@ fn draw_bar(label: Str, verses: [List<Underlay>], position: Int) -> Block {
       rows.push(draw_note(cell, column.tick, marks[voice]) + breath)
       for verse in verses {
         rows.push(
-          if cell is :begins(index) { draw_word(verse[voice].bars[position][index]) } else { "" }
+          if cell is :begins(index) {
+            draw_word(verse[voice].bars[position][index], wording)
+          } else {
+            ""
+          }
         )
       }
     }
@@ -111,9 +125,12 @@ fn draw_note(cell: Cell, tick: Int, marks: [Mark]) -> Text {
   }
 }
 
-fn draw_word(item: Placed) -> Text {
-  wordless = if item.mark.sound is :note(_) { "?" } else { "" }
-  " {item.syllable else wordless}"
+fn draw_word(item: Placed, wording: Wording) -> Text {
+  syllable = item.syllable else return if item.mark.sound is :note(_) { " ?" } else { " " }
+  match wording {
+    :as_typed => " {syllable}"
+    :bare => " {syllables.bare(syllable)}"
+  }
 }
 
 fn divider(tick: Int) -> Str {

@@ -5,6 +5,7 @@ import ./book { Book }
 import ./checking
 import ./compare
 import ./folder { BadFile }
+import ./layout { Wording }
 import ./music { Voice }
 import ./sheet { Sheet }
 
@@ -18,10 +19,12 @@ type Command =
 data SheetOptions {
   verse: Positive?,                 // print only this verse
   width: Positive = default_width,  // the width of the page, in characters
+  no_punctuation: Bool,             // print the words without their punctuation
 }
 
 data BookOptions {
   width: Positive = default_width,  // the width of the page, in characters
+  no_punctuation: Bool,             // print the words without their punctuation
 }
 
 const default_width = 80
@@ -84,6 +87,10 @@ fn report(hymn: cli.File, findings: [Text], if_clean: Str) -> Outcome {
   :clean
 }
 
+fn wording(no_punctuation: Bool) -> Wording {
+  if no_punctuation { :bare } else { :as_typed }
+}
+
 fn print_sheets(name: cli.File, options: SheetOptions) -> Outcome {
   hymn = folder.read_hymn(name.path()) catch failure { return refuse(name, failure.message) }
   if options.verse is some(number) and number > hymn.verses.size {
@@ -94,7 +101,7 @@ fn print_sheets(name: cli.File, options: SheetOptions) -> Outcome {
   for at, verse in hymn.verses.filter(
     each => options.verse is none or options.verse == each.number
   ) {
-    sheet = Sheet(hymn, verse, options.width)
+    sheet = Sheet(hymn, verse, options.width, wording(options.no_punctuation))
     if at > 0 { Console.print("\n") }
     Console.print(sheet.text)
     if not sheet.misfits.is_empty() { outcome = :has_findings }
@@ -105,7 +112,7 @@ fn print_sheets(name: cli.File, options: SheetOptions) -> Outcome {
 
 fn print_book(name: cli.File, options: BookOptions) -> Outcome {
   hymn = folder.read_hymn(name.path()) catch failure { return refuse(name, failure.message) }
-  page = Book(hymn, options.width)
+  page = Book(hymn, options.width, wording(options.no_punctuation))
   Console.print(page.text)
   if page.misfits.is_empty() { :clean } else { :has_findings }
 }

@@ -206,6 +206,8 @@ test "check, sheet and book refuse the same hymns, and print no part of them" wi
     expect run_command("check pese") == refusal
     expect run_command("sheet pese") == refusal
     expect run_command("book pese") == refusal
+    expect run_command("sheet pese --no-punctuation") == refusal
+    expect run_command("book pese --no-punctuation") == refusal
   })
 }
 
@@ -672,5 +674,183 @@ test "the book of one verse has no numbers, and voices that rest share an empty 
 
         """,
     }
+  })
+}
+
+fn with_four_bars(scene: fn()) {
+  with_hymn(() => {
+    write_file("pese/soprano.txt", "| d : r | m : f / | s . f : m | r : d / |\n")
+    write_file("pese/alto.txt", "| s1 : t1 | d : d / | t1 . t1 : d | t1 : s1 / |\n")
+    write_file("pese/tenor.txt", "| m : s | s : l / | s . s : s | f : m / |\n")
+    write_file("pese/bass.txt", "| d : s1 | d : f1 / | s1 . s1 : d | s1 : d1 / |\n")
+    scene()
+  })
+}
+
+test "--no-punctuation prints a sheet's words bare, and its title as typed" with scenarios {
+  with_four_bars(() => {
+    write_file(
+      "pese/hymn.txt",
+      "title: “Ō mai, ia!”\nkey: G\nbeats: 2\n\n“Ō mai, ia: ʻOe?”\n(A-le-lu_, ia!)\n",
+    )
+    expect run_command("sheet pese --no-punctuation") == CommandResult {
+      stdout: """
+        “Ō mai, ia!”
+        Verse 1, key G, 2 beats in a bar
+
+          1        2         3            4
+        S |d  :r   |m  :f /  |s  .f   :m  |r  :d /  |
+           Ō   mai  ia  ʻOe   A-  le-  lu  _   ia
+        A |s1 :t1  |d  :d /  |t1 .t1  :d  |t1 :s1 / |
+           Ō   mai  ia  ʻOe   A-  le-  lu  _   ia
+        T |m  :s   |s  :l /  |s  .s   :s  |f  :m /  |
+           Ō   mai  ia  ʻOe   A-  le-  lu  _   ia
+        B |d  :s1  |d  :f1 / |s1 .s1  :d  |s1 :d1 / |
+           Ō   mai  ia  ʻOe   A-  le-  lu  _   ia
+
+        """,
+    }
+  })
+}
+
+test "rows that differ only in punctuation are printed once when they're bare" with scenarios {
+  with_four_bars(() => {
+    write_file(
+      "pese/hymn.txt",
+      "title: Pese\nbeats: 2\n\nTa-tou, pe-se;\n\nTali:\n[SA] A-le-lu-i-a!\n[TB] A-le-lu-i-a.\n\nLe A-lo… e,\n",
+    )
+    expect run_command("book pese --no-punctuation") == CommandResult {
+      stdout: """
+        Pese
+        2 verses, 2 beats in a bar
+
+          1         2          3             4
+        S |d   :r   |m   :f /  |s  .f   :m   |r  :d /  |
+        A |s1  :t1  |d   :d /  |t1 .t1  :d   |t1 :s1 / |
+        T |m   :s   |s   :l /  |s  .s   :s   |f  :m /  |
+        B |d   :s1  |d   :f1 / |s1 .s1  :d   |s1 :d1 / |
+        1  Ta-  tou  pe-  se    A-  le-  lu-  i-  a
+        2  Le   A-   lo   e     A-  le-  lu-  i-  a
+
+        """,
+    }
+
+    expect run_command("book pese") == CommandResult {
+      stdout: """
+        Pese
+        2 verses, 2 beats in a bar
+
+          1          2          3             4
+        S |d   :r    |m   :f /  |s  .f   :m   |r  :d /  |
+        A |s1  :t1   |d   :d /  |t1 .t1  :d   |t1 :s1 / |
+        1  Ta-  tou,  pe-  se;   A-  le-  lu-  i-  a!
+        2  Le   A-    lo…  e,    A-  le-  lu-  i-  a!
+        T |m   :s    |s   :l /  |s  .s   :s   |f  :m /  |
+        B |d   :s1   |d   :f1 / |s1 .s1  :d   |s1 :d1 / |
+        1  Ta-  tou,  pe-  se;   A-  le-  lu-  i-  a.
+        2  Le   A-    lo…  e,    A-  le-  lu-  i-  a.
+
+        """,
+    }
+  })
+}
+
+test "a system has as many bars as fit with bare words" with scenarios {
+  with_four_bars(() => {
+    write_file("pese/hymn.txt", "title: Pese\nbeats: 2\n\n\"Ta-tou,\" pe-se;\n\"A-le-lu-i-a!\"\n")
+    expect run_command("book pese --width 40 --no-punctuation") == CommandResult {
+      stdout: """
+        Pese
+        1 verse, 2 beats in a bar
+
+          1         2          3
+        S |d   :r   |m   :f /  |s  .f   :m   |
+        A |s1  :t1  |d   :d /  |t1 .t1  :d   |
+        T |m   :s   |s   :l /  |s  .s   :s   |
+        B |d   :s1  |d   :f1 / |s1 .s1  :d   |
+           Ta-  tou  pe-  se    A-  le-  lu-
+
+          4
+        S |r  :d /  |
+        A |t1 :s1 / |
+        T |f  :m /  |
+        B |s1 :d1 / |
+           i-  a
+
+        """,
+    }
+  })
+}
+
+test "bare words keep the ? of a missing syllable, and findings quote them as typed"
+    with scenarios {
+  with_slips(() => {
+    write_file(
+      "pese/hymn.txt",
+      "title: Pese\nbeats: 2\n\n[SAB] Ō mai?\n[T] Ō?\n[SAT] Vi-ʻi!\n[B] Vi-i-a!”\n",
+    )
+    expect run_command("book pese --no-punctuation") == CommandResult {
+      exit_code: 1,
+      stdout: """
+        Pese
+        1 verse, 2 beats in a bar
+
+          1 !       2 !
+        S |d  :r /  |m   :d /  |
+        A |s1 :t1 / |d   :s1 / |
+           Ō   mai   Vi-  ʻi
+        T |m  :s /  |s   :m /  |
+           Ō   ?     Vi-  ʻi
+        B |d  :s1 / |d   :d1 / |
+           Ō   mai   Vi-  i-
+
+        ! bar 1, tenor: verse 1 has no syllable for 1 note
+        ! bar 2, bass: verse 1 has no note for "a!”"
+
+        """,
+    }
+  })
+}
+
+test "punctuation that stands alone goes too, but a dash between syllables stays" with scenarios {
+  with_slips(() => {
+    write_file("pese/hymn.txt", "title: Pese\nbeats: 2\n\n… Ie–sū ;\n¡E, (lo)*\n")
+    expect run_command("sheet pese --no-punctuation --verse 1") == CommandResult {
+      stdout: """
+        Pese
+        Verse 1, 2 beats in a bar
+
+          1          2
+        S |d   :r /  |m :d /  |
+           Ie–  sū    E  lo
+        A |s1  :t1 / |d :s1 / |
+           Ie–  sū    E  lo
+        T |m   :s /  |s :m /  |
+           Ie–  sū    E  lo
+        B |d   :s1 / |d :d1 / |
+           Ie–  sū    E  lo
+
+        """,
+    }
+  })
+}
+
+test "check and compare don't take --no-punctuation" with scenarios {
+  with_four_bars(() => {
+    refusal = run_command("{each("check", "compare")} pese --no-punctuation")
+    expect refusal.exit_code == 2 and refusal.stdout == ""
+    expect refusal.stderr.contains("no-punctuation")
+  })
+}
+
+test "--no-punctuation leaves each long vowel and glottal stop as it was typed" with scenarios {
+  stop = each("ʻ", "ʼ", "'", "‘", "’", "`")
+  command = each("sheet", "book")
+  with_four_bars(() => {
+    typed = "“{stop}Ō, fa{stop}a-lo\u{304} e!”\n({stop}ia) fa-{stop}-a, lē{stop} e."
+    write_file("pese/hymn.txt", "title: Pese\nbeats: 2\n\n{typed}")
+    page = run_command("{command} pese --no-punctuation").stdout
+    expect page.lines().last()?.words().list().join(" ")
+      == "{stop}Ō fa{stop}a- lo\u{304} e {stop}ia fa-{stop}- a lē{stop} e"
   })
 }

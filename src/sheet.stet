@@ -1,7 +1,7 @@
 // Draws one verse's rehearsal sheet: a row of notes for each voice, with its words beneath.
 import ./beats
 import ./hymn { Hymn, Misfit }
-import ./layout { Row }
+import ./layout { Row, Wording }
 import ./underlay { Underlay }
 import ./words { Verse }
 
@@ -10,7 +10,7 @@ const margin = 2
 
 pub data Sheet { text: Text, misfits: List<Misfit> }
 
-pub fn Sheet.new(hymn: Hymn, verse: Verse, page_width: Int) -> Sheet {
+pub fn Sheet.new(hymn: Hymn, verse: Verse, page_width: Int, wording: Wording = :as_typed) -> Sheet {
   // The sheet has every misfit of the beats and of each voice's words.
   claim result.misfits
     == beats.misfits(hymn.parts, hymn.heading.meter)
@@ -19,7 +19,7 @@ pub fn Sheet.new(hymn: Hymn, verse: Verse, page_width: Int) -> Sheet {
   underlays = hymn.parts.map(part => Underlay(part, verse))
   word_misfits = underlays.flat_map(underlay => underlay.misfits)
   misfits = beats.misfits(hymn.parts, hymn.heading.meter) + word_misfits
-  printed = layout.systems(hymn, [underlays], misfits, page_width - margin).map(system => {
+  printed = layout.systems(hymn, [underlays], misfits, page_width - margin, wording).map(system => {
     system.text(system.staves.map(stave => stave.words.map(text => Row { text })), margin)
   })
 
