@@ -1,4 +1,5 @@
 // Prints generated hymns, and reads each verse back off the page to set it against its own sheet.
+import unicode
 import ./drafts { Draft }
 import ./findings
 import ./helpers
@@ -188,4 +189,81 @@ test "rows differ by a ?, a _, a macron's spelling or the columns of their words
     == ["S |d :r  |", "   a  _", "A |d :_r |", "   a"]
   expect rows_of(["d : 0", "0 : d"], "a") == ["S |d :0 |", "   a", "A |0 :d |", "      a"]
   expect rows_of(["d : -"], "\u{101}\n\na\u{304}") == ["S |d :- |", "1  \u{101}", "2  a\u{304}"]
+}
+
+table Sign | typed: Str {
+  nothing  | ""
+  comma    | ","
+  question | "?"
+  ellipsis | "…"
+  quote    | "“"
+  several  | "!\")"
+}
+
+type Signs = List<Sign> where it.size >= 1
+
+// Replaces the hymn's commas with these signs, which go round, on both sides of every syllable.
+fn punctuated(take hymn: Hymn, signs: Signs) -> Hymn {
+  var count = 0
+  for edit verse in hymn.verses {
+    for edit line in verse.lines {
+      for edit syllable in line.syllables {
+        (before, after) = (signs[count % signs.size], signs[(count + 1) % signs.size])
+        syllable = "{before.typed}{syllable.replace(",", "")}{after.typed}"
+        count += 1
+      }
+    }
+  }
+
+  hymn
+}
+
+fn without_reasons(page: Str) -> Str { page.cut_text("\n! ").0 }
+
+test "bare words are laid out as if they had no punctuation, and are quoted with it" (
+  draft: Draft,
+  picks: Picks,
+  signs: Signs,
+  width: u8,
+) {
+  hymn = hymn_of(draft, picks) else return
+  (typed, plain) = (punctuated(hymn, signs), punctuated(hymn, [:nothing]))
+  page = Book(typed, width, :bare).text
+  expect without_reasons(page) == without_reasons(Book(plain, width).text)
+  expect reasons(page) == reasons(Book(typed, width).text)
+  for at, verse in typed.verses {
+    own = Sheet(typed, verse, width, :bare).text
+    expect without_reasons(own) == without_reasons(Sheet(plain, plain.verses[at], width).text)
+    expect reasons(own) == reasons(Sheet(typed, verse, width).text)
+  }
+}
+
+test "each bare syllable is under the same note as with its punctuation, and the same bars get !" (
+  draft: Draft,
+  picks: Picks,
+  signs: Signs,
+  width: u8,
+) {
+  hymn = punctuated(hymn_of(draft, picks) else return, signs)
+  margin = if picks.size < 10 { 2 } else { 3 }
+  bare_page = read_systems(Book(hymn, width, :bare).text, margin)
+  typed_page = read_systems(Book(hymn, width).text, margin)
+  for at, verse in hymn.verses {
+    expect_only_signs_go(as_sheet(bare_page, at, picks.size), as_sheet(typed_page, at, picks.size))
+    expect_only_signs_go(Sheet(hymn, verse, width, :bare).text, Sheet(hymn, verse, width).text)
+  }
+}
+
+fn expect_only_signs_go(bare: Str, typed: Str) {
+  expect sheet.headings(sheet.systems_in(bare)) == sheet.headings(sheet.systems_in(typed))
+  for voice in 0..4 {
+    expect sung(bare, voice)
+      == sung(typed, voice).map(((note, word)) => (note, word.map(text => without_signs(text))))
+  }
+}
+
+// A ? by itself stands for a missing syllable.
+fn without_signs(word: Str) -> Text {
+  if word == "?" { return word }
+  unicode.split_where(word, char => char is ',' | '?' | '…' | '“' | '!' | '"' | ')').join("")
 }

@@ -41,3 +41,12 @@ test "$(grep '^1 ' page | grep -o 'lō' | wc -l)" -eq 10000
 test "$(grep -o ':s /' page | wc -l)" -eq 80000
 test "$(grep -c '^! ' page)" -eq 40000
 test "$(grep -c '^! .*: each verse has no syllable for 1 note$' page)" -eq 40000
+
+# With punctuation typed all through it, its bare page is the same.
+sed '4,$ { s/ʻIa/“ʻIa,/; s/A-le/(A-le!)/; s/ :|$/…” :|/; }' long/hymn.txt > punctuated
+mv punctuated long/hymn.txt
+test "$(grep -c '…”' long/hymn.txt)" -eq 20000
+status=0
+"$PROGRAM" book long --no-punctuation > bare || status=$?
+test $status -eq 1
+cmp page bare
