@@ -165,20 +165,6 @@ spec fn always_stays(place: Char?) -> Bool {
 pub proof fn spelling_stays(chars: [Char], at: Int) {
   require is_spelling(chars, at)
   claim stays(chars, at)
-
-  is_no_punctuation(chars[at])
-  if at > 0 { is_no_punctuation(chars[at - 1]) }
-  if at + 1 < chars.size { is_no_punctuation(chars[at + 1]) }
-}
-
-proof fn is_no_punctuation(char: Char) {
-  claim if is_letter_or_macron(char) { always_stays(char) }
-  claim if char is 'ʻ' | 'ʼ' | '`' { always_stays(char) }
-
-  prove always_stays('\u{304}')
-  prove always_stays('ʻ')
-  prove always_stays('ʼ')
-  prove always_stays('`')
 }
 
 spec fn is_spelling(chars: [Char], at: Int) -> Bool {
