@@ -854,3 +854,32 @@ test "--no-punctuation leaves each long vowel and glottal stop as it was typed" 
       == "{stop}Ō fa{stop}a- lo\u{304} e {stop}ia fa-{stop}- a lē{stop} e"
   })
 }
+
+// Every voice has this tune, and the words come after the heading's title.
+fn write_unison(tune: Str, words: Str) {
+  for voice in Voice.all { write_file("pese/{voice.name}.txt", tune) }
+  write_file("pese/hymn.txt", "title: Pese\n{words}\n")
+}
+
+test "--no-punctuation keeps the marks that look like a single quote or a macron" with scenarios {
+  with_hymn(() => {
+    write_unison(
+      "| d : r : m : f / | s : f : m : d |\n",
+      "beats: 4\n\n‛O Fa′a-fe-ta‾i,\nꞌIa ta\u{304}ʻ-u, e!′",
+    )
+    expect run_command("book pese --no-punctuation") == CommandResult {
+      stdout: """
+        Pese
+        1 verse, 4 beats in a bar
+
+          1                     2
+        S |d  :r     :m   :f /  |s   :f    :m :d |
+        A |d  :r     :m   :f /  |s   :f    :m :d |
+        T |d  :r     :m   :f /  |s   :f    :m :d |
+        B |d  :r     :m   :f /  |s   :f    :m :d |
+           ‛O  Fa′a-  fe-  ta‾i  ꞌIa  ta\u{304}ʻ-  u  e
+
+        """,
+    }
+  })
+}

@@ -108,7 +108,7 @@ test "at a :| on its line, a voice goes back to the last |: or its own last :|" 
 }
 
 test "a glottal stop that stands alone doesn't move to the word before" {
-  expect refusal(heading + "le ʻ a-va")
+  expect refusal(heading + "le {each("ʻ", "‛", "′", "‾")} a-va")
     == "line 4: a glottal stop or a long-vowel mark stands apart from its letter"
 }
 
