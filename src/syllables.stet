@@ -77,7 +77,7 @@ pub fn split(line: Str) -> List<Text> {
       or is_cut_before(result, line.char_list(), at) == begins_syllable(line.char_list(), at)
   }
 
-  // A macron is never parted from the letter before it, nor a glottal stop from a letter beside it.
+  // No glottal stop or long-vowel mark is parted from a letter beside it.
   claim every at in 1..line.char_list().size {
     if belong_together(line.char_list()[at - 1], line.char_list()[at]) {
       not is_cut_before(result, line.char_list(), at)
@@ -160,8 +160,8 @@ spec fn always_stays(place: Char?) -> Bool {
       | :close_punctuation | :initial_punctuation | :final_punctuation | :other_punctuation
 }
 
-// A bare syllable loses no letter or macron, nor a glottal stop that touches one, however it's
-// typed.
+// A bare syllable loses no letter or macron, nor a glottal stop or long-vowel mark that touches
+// one.
 pub proof fn spelling_stays(chars: [Char], at: Int) {
   require is_spelling(chars, at)
   claim stays(chars, at)
@@ -170,7 +170,7 @@ pub proof fn spelling_stays(chars: [Char], at: Int) {
 spec fn is_spelling(chars: [Char], at: Int) -> Bool {
   char = chars.get(at) else return false
   is_letter_or_macron(char)
-    or (is_glottal_stop(char)
+    or (is_spelling_mark(char)
       and ((chars.get(at - 1) is some(before) and is_letter_or_macron(before))
         or (chars.get(at + 1) is some(after) and is_letter_or_macron(after))))
 }
@@ -216,8 +216,8 @@ spec fn leads_to_letter(chars: [Char], at: Int) -> Bool {
 
 spec fn belong_together(before: Char, after: Char) -> Bool {
   opaque
-  (unicode.is_letter(before) and (after == '\u{304}' or is_glottal_stop(after)))
-    or (is_glottal_stop(before) and unicode.is_letter(after))
+  (unicode.is_letter(before) and is_spelling_mark(after))
+    or (is_spelling_mark(before) and unicode.is_letter(after))
 }
 
 proof fn no_space_begins(chars: [Char], at: Int) {
@@ -235,7 +235,11 @@ proof fn no_divider_belongs(chars: [Char]) {
   }
 }
 
-spec fn is_glottal_stop(char: Char) -> Bool { char is 'ʻ' | 'ʼ' | '\'' | '‘' | '’' | '`' }
+// What people type for a glottal stop, and for a long vowel.
+spec fn is_spelling_mark(char: Char) -> Bool {
+  char is 'ʻ' | 'ʼ' | 'ꞌ' | 'Ꞌ' | '`' | '\'' | '‘' | '’' | '‛' | '′'
+    or char is '\u{304}' | '¯' | 'ˉ' | '^' | '‾'
+}
 
 spec fn has_sound(chars: [Char]) -> Bool { chars.any(char => char == '_' or is_sung(char)) }
 spec fn is_silent(char: Char) -> Bool { not is_sung(char) and not is_divider(char) }

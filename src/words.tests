@@ -178,3 +178,15 @@ test "tali is still a word to sing" {
     == "Tali / Ta- li: mai / Tali: / Talī:"
   expect sung_by(:bass, "Tali :|") == "Tali / Tali"
 }
+
+// Each syllable as it's printed with its punctuation and without, or the reason for refusing them.
+fn outcome(line: Str) -> Text {
+  words = read_words(heading + line) catch e { return e.message }
+  words.verses[0].lines[0].syllables.map(text => "{text} {syllables.bare(text)}").join(" ")
+}
+
+test "no rule tells one kind of single quote from another" {
+  quote: Str = each("‘", "’", "‛", "′", "‾")
+  line = "{each("", "e")}{each_neighbor()}{each("", "'")}'{each_neighbor()}{each_neighbor()}"
+  expect outcome(line.replace("'", quote)) == outcome(line).replace("'", quote)
+}
