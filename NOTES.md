@@ -1,13 +1,10 @@
 # Notes
 
-## Open questions
-- Should `--no-punctuation` take out single quotes? The ticket says that quotation marks go, but `'`, `‘` and `’` are also typed for the glottal stop, which rule 4 keeps. For now one stays wherever it could be a glottal stop, so `Fa'a` and `‘Ia` are safe, but `‘A-men’` keeps its quotes and `heav’n` its apostrophe. If every hymn had `ʻ` for its glottal stops, they could all go.
-
 ## Rules that must always hold
 1. Notes that sound together share a column, with each syllable under its own note.
 2. No syllable is placed on a rest.
 3. No syllable is dropped or moved out of order to make a verse fit. What doesn't fit is shown.
-4. Long-vowel marks and glottal stop letters stay exactly as they were typed, even with `--no-punctuation`.
+4. Long-vowel marks and glottal stop letters stay exactly as they were typed. None that touches its letter is lost or moved, even with `--no-punctuation`.
 5. Unfolding the repeats loses no bar.
 6. A bar whose words or beats don't fit is named.
 7. The new reader finds the same notes as the Python one.
@@ -43,7 +40,7 @@
 - A message that quotes a voice's notation, from the command or the Python module, shows each run of spaces, tabs and line breaks as one space. It adds `(is a bar line missing?)` just when there was a line break inside the quotation. A lone carriage return counts as one there.
 - A line is refused if a space parts a glottal stop or a long-vowel mark from its letter, as in `le ʻ a-va`, since the mark could end up on another word. A single quote counts as a glottal stop.
 - `fa-ʻ-a` is printed as typed, so the `ʻ` is under the note before its vowel.
-- With `--no-punctuation`, a `'`, `‘` or `’` goes only if it has nothing beside it in its syllable but other punctuation, not counting a dividing hyphen or `_`. So `fa-'-a` keeps it, `men!’` loses it, and `‘‘Ia` loses the first. Look-alikes such as `′` and `‛` always go.
+- With `--no-punctuation`, a single quote that could be a glottal stop stays, so `‘A-men’` keeps its quotes and `heav’n` its apostrophe. One goes only if it has nothing beside it in its syllable but other punctuation, not counting a dividing hyphen or `_`. So `fa-'-a` keeps it, `men!’` loses it, and `‘‘Ia` loses the first.
 - The hyphens and dashes that `--no-punctuation` keeps are the kinds that divide syllables, `-` and U+2010 to U+2014, even at either end of a line. Other dashes go. Digits, and symbols such as `+` and `~`, aren't punctuation.
 - A bar that's wider than the page is printed whole.
 - The hymn-book page's margin is one character wider than the highest verse number, in every system, and counts toward the page's width.

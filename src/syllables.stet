@@ -25,7 +25,8 @@ fn is_mark(char: Char) -> Bool {
     or unicode.category(char) is :modifier_letter | :modifier_symbol | :nonspacing_mark
 }
 
-fn is_single_quote(char: Char) -> Bool { char is '\'' | '‘' | '’' }
+// The overline counts too, though it's typed for a long vowel.
+fn is_single_quote(char: Char) -> Bool { char is '\'' | '‘' | '’' | '‛' | '′' | '‾' }
 
 fn begins_with_combining_mark(word: Str) -> Bool {
   word.chars.first() is some(char) and unicode.category(char) is :nonspacing_mark
@@ -149,7 +150,7 @@ spec fn what_stays(chars: [Char], end: Int) -> [Char] {
 
 spec fn stays(chars: [Char], at: Int) -> Bool {
   always_stays(chars.get(at))
-    or (chars.get(at) is some('\'' | '‘' | '’')
+    or (chars.get(at) is some('\'' | '‘' | '’' | '‛' | '′' | '‾')
       and (always_stays(chars.get(at - 1)) or always_stays(chars.get(at + 1))))
 }
 

@@ -29,7 +29,7 @@ test "any letter is sung but a modifier letter, which is what a glottal stop is"
 fn bare_line(line: Str) -> Text { split(line).map(syllable => bare(syllable)).join(" ") }
 
 test "a bare syllable has no punctuation, wherever that stood" {
-  for sign in ".,:;…?!()[]\{}\"“”„«»‹›¡¿*/\\&#%@§·′‛‿―、".chars {
+  for sign in ".,:;…?!()[]\{}\"“”„«»‹›¡¿*/\\&#%@§·\u{2033}\u{201f}‿―、".chars {
     expect bare("{sign}m{sign}{sign}ā{sign}-{sign}") == "mā-"
   }
 }
@@ -42,7 +42,7 @@ test "a bare syllable keeps its hyphens, dashes and underscores, and digits and 
 }
 
 test "a bare syllable keeps every way to type a glottal stop or a long vowel" {
-  stop = each("ʻ", "ʼ", "'", "‘", "’", "`")
+  stop = each("ʻ", "ʼ", "'", "‘", "’", "`", "‛", "′")
   vowel = each("ā", "a\u{304}", "Ō", "â", "a¯", "aˉ", "a^")
   expect bare_line("“{stop}{vowel}, f{vowel}{stop}{vowel}! ({vowel}{stop})")
     == "{stop}{vowel} f{vowel}{stop}{vowel} {vowel}{stop}"
@@ -51,7 +51,7 @@ test "a bare syllable keeps every way to type a glottal stop or a long vowel" {
 }
 
 test "a single quote goes where punctuation parts it from its word" {
-  quote = each("'", "‘", "’")
+  quote = each("'", "‘", "’", "‛", "′", "‾")
   expect bare_line("{quote}“A-men!”{quote} e,{quote} _.{quote}") == "A- men e _"
   expect bare_line("{quote}{quote}Ia") == "{quote}Ia"
 }
