@@ -883,3 +883,15 @@ test "--no-punctuation keeps the marks that look like a single quote or a macron
     }
   })
 }
+
+test "a mark that's apart from its letter is refused, with its line" with scenarios {
+  line = each("Ie-su,ʻ O le", "o_ʻ a-va", "Fa-ʻ a-fe-tai", "fa-ʻ-a", "le ꞌ a-va", "ma-\u{304}lo")
+  reason = "a glottal stop or a long-vowel mark stands apart from its letter"
+  with_hymn(() => {
+    write_unison("| d : r : m : f |\n", "beats: 4\n\nTa-tou\n{line}")
+    for command in ["check pese", "book pese", "sheet pese --no-punctuation"] {
+      expect run_command(command)
+        == CommandResult { exit_code: 2, stderr: "pese: hymn.txt: line 5: {reason}\n" }
+    }
+  })
+}
