@@ -1,4 +1,5 @@
 const heading = "title: Pese\nbeats: 4\n\n"
+const loose_mark = "line 4: a glottal stop or a long-vowel mark stands apart from its letter"
 
 fn sung_by(voice: Voice, verse: Str) -> Text {
   read_words(heading + verse).verses[0].lines_for(voice).map(line => line.join(" ")).join(" / ")
@@ -49,8 +50,7 @@ test "a bad line is refused" {
 }
 
 test "a macron that stands alone doesn't lengthen the vowel before it" {
-  expect refusal(heading + each("ma \u{304} lo", "ma\u{a0}\u{304}", "ma \u{302}, lo"))
-    == "line 4: a glottal stop or a long-vowel mark stands apart from its letter"
+  expect refusal(heading + each("ma \u{304} lo", "ma\u{a0}\u{304}", "ma \u{302}, lo")) == loose_mark
   expect sung_by(:bass, "ma\u{304} lo") == "ma\u{304} lo"
 }
 
@@ -108,8 +108,7 @@ test "at a :| on its line, a voice goes back to the last |: or its own last :|" 
 }
 
 test "a glottal stop that stands alone doesn't move to the word before" {
-  expect refusal(heading + "le {each("ʻ", "‛", "′", "‾")} a-va")
-    == "line 4: a glottal stop or a long-vowel mark stands apart from its letter"
+  expect refusal(heading + "le {each("ʻ", "‛", "′", "‾")} a-va") == loose_mark
 }
 
 fn each_neighbor() -> Str { each("", "a", " ", "-", "_", ",") }
@@ -189,4 +188,28 @@ test "no rule tells one kind of single quote from another" {
   quote: Str = each("‘", "’", "‛", "′", "‾")
   line = "{each("", "e")}{each_neighbor()}{each("", "'")}'{each_neighbor()}{each_neighbor()}"
   expect outcome(line.replace("'", quote)) == outcome(line).replace("'", quote)
+}
+
+// The line's parts are vowels, consonants and long vowels, or else what may come between them.
+fn each_part() -> Str {
+  each("", "a", "F", "ō", "o\u{304}", "o¯", " ", "-", "_", ",", "ʼe", "e’")
+}
+
+fn ends_with_letter(text: Str) -> Bool {
+  ["a", "F", "ō", "o\u{304}", "o¯", "e"].any(letter => text.ends_with(letter))
+}
+
+test "a line is accepted just when its glottal stop touches a letter" {
+  stop = each("ʻ", "ʼ", "ꞌ", "Ꞌ", "`")
+  (before, after) = ("le{each_part()}{each_part()}", "{each_part()}{each("", "a")}")
+  touches =
+    ends_with_letter(before) or ["a", "F", "ō", "o"].any(letter => after.starts_with(letter))
+  expect refusal("{heading}{before}{stop}{after}") == if touches { none } else { loose_mark }
+}
+
+test "a line is accepted just when its combining macron is on a letter" {
+  before = "le{each_part()}{each_part()}{each("", "aʻ", "aꞌ", "a2")}"
+  is_on_letter = ends_with_letter(before) and not before.ends_with("¯")
+  expect refusal("{heading}{before}\u{304}{each_part()}")
+    == if is_on_letter { none } else { loose_mark }
 }
