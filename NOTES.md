@@ -1,5 +1,8 @@
 # Notes
 
+## Open questions
+- Should `‾` count as a macron when a glottal stop comes next? For now it's a single quote in every rule, as the owner asked. So `ta‾ʻ-u` is refused though `tāʻ-u` isn't, and a word that ends `a‾′` loses its `′` with `--no-punctuation`. `ta‾ʻu`, `ta‾-ʻu` and `ta‾′u` are all kept.
+
 ## Rules that must always hold
 1. Notes that sound together share a column, with each syllable under its own note.
 2. No syllable is placed on a rest.
@@ -38,8 +41,9 @@
 - A file that isn't UTF-8 is refused, since guessing its encoding could change a long vowel.
 - A voice's file that links outside its hymn's folder is refused, though the Python module reads it.
 - A message that quotes a voice's notation, from the command or the Python module, shows each run of spaces, tabs and line breaks as one space. It adds `(is a bar line missing?)` just when there was a line break inside the quotation. A lone carriage return counts as one there.
-- A line is refused if a space parts a glottal stop or a long-vowel mark from its letter, as in `le ʻ a-va`, since the mark could end up on another word. A single quote counts as a glottal stop.
-- `fa-ʻ-a` is printed as typed, so the `ʻ` is under the note before its vowel.
+- A line is refused if a space parts a glottal stop or a long-vowel mark from its letter, as in `le ʻ a-va`, since the mark could end up on another word. A single quote counts as a glottal stop there, unless it comes after a letter or `_` in its own word, as in `su,’ O`.
+- `fa-'-a`, with a single quote, is printed as typed, so the quote is under the note before its vowel.
+- A glottal stop still touches its letter across combining accents, or a macron typed as `¯` or `ˉ`. The combining macron is the only accent that's refused after a hyphen or punctuation.
 - With `--no-punctuation`, a single quote that could be a glottal stop stays, so `‘A-men’` keeps its quotes and `heav’n` its apostrophe. One goes only if it has nothing beside it in its syllable but other punctuation, not counting a dividing hyphen or `_`. So `fa-'-a` keeps it, `men!’` loses it, and `‘‘Ia` loses the first.
 - The hyphens and dashes that `--no-punctuation` keeps are the kinds that divide syllables, `-` and U+2010 to U+2014, even at either end of a line. Other dashes go. Digits, and symbols such as `+` and `~`, aren't punctuation.
 - A bar that's wider than the page is printed whole.

@@ -846,12 +846,15 @@ test "check and compare don't take --no-punctuation" with scenarios {
 test "--no-punctuation leaves each long vowel and glottal stop as it was typed" with scenarios {
   stop = each("ʻ", "ʼ", "'", "‘", "’", "`")
   command = each("sheet", "book")
+
+  // Only a single quote may stand between hyphens.
+  divided = if stop is "ʻ" | "ʼ" | "`" { "fa{stop}-" } else { "fa-{stop}-" }
   with_four_bars(() => {
-    typed = "“{stop}Ō, fa{stop}a-lo\u{304} e!”\n({stop}ia) fa-{stop}-a, lē{stop} e."
+    typed = "“{stop}Ō, fa{stop}a-lo\u{304} e!”\n({stop}ia) {divided}a, lē{stop} e."
     write_file("pese/hymn.txt", "title: Pese\nbeats: 2\n\n{typed}")
     page = run_command("{command} pese --no-punctuation").stdout
     expect page.lines().last()?.words().list().join(" ")
-      == "{stop}Ō fa{stop}a- lo\u{304} e {stop}ia fa-{stop}- a lē{stop} e"
+      == "{stop}Ō fa{stop}a- lo\u{304} e {stop}ia {divided} a lē{stop} e"
   })
 }
 

@@ -5,19 +5,44 @@ import unicode
 // An underscore is a syllable by itself, which carries the one before across another note.
 pub fn is_carry(syllable: Str) -> Bool { syllable.has('_') }
 
-// Unicode counts the glottal stop as a letter, a modifier letter, but it can't be sung alone.
+// A vowel or a consonant. Unicode counts glottal stops as letters too, but they can't be sung
+// alone.
 pub fn is_sung(char: Char) -> Bool {
-  unicode.is_letter(char) and unicode.category(char) is not :modifier_letter
+  unicode.is_letter(char)
+    and unicode.category(char) is not :modifier_letter
+    and not is_glottal_stop(char)
 }
 
-// Splitting drops the spaces, so a mark that's apart from its letter could end up on another word.
 pub fn has_loose_mark(line: Str) -> Bool {
-  unicode.words(line).any(word => {
-    pieces = unicode.split_where(word.cut('_').0, ends_syllable)
-    sung_from = pieces.find_where(piece => piece.chars.any(is_sung)) else pieces.size
-    pieces[..sung_from].any(piece => piece.chars.any(is_mark)) or begins_with_combining_mark(word)
-  })
+  unicode.words(line).any(word => could_change_words(word) or has_mark_off_letter(word.char_list()))
 }
+
+// Splitting drops the spaces, so a mark before a word's first syllable could end up on another
+// word.
+fn could_change_words(word: Str) -> Bool {
+  pieces = unicode.split_where(word.cut('_').0, ends_syllable)
+  sung_from = pieces.find_where(piece => piece.chars.any(is_sung)) else pieces.size
+  pieces[..sung_from].any(piece => piece.chars.any(is_mark)) or begins_with_combining_mark(word)
+}
+
+// A combining macron has to be on a letter. A glottal stop has to touch one, or its macron.
+fn has_mark_off_letter(chars: [Char]) -> Bool {
+  var is_on_letter = false, follows_letter = false
+  for at, char in chars {
+    if char == '\u{304}' and not is_on_letter { return true }
+    if is_combining(char) { continue }
+
+    precedes_letter = chars.get(at + 1) is some(next) and is_sung(next)
+    if is_glottal_stop(char) and not follows_letter and not precedes_letter { return true }
+    follows_letter = is_sung(char) or (is_on_letter and char is '¯' | 'ˉ')
+    is_on_letter = is_sung(char)
+  }
+
+  false
+}
+
+// Unlike a single quote, these can't be closing a quotation.
+fn is_glottal_stop(char: Char) -> Bool { char is 'ʻ' | 'ʼ' | 'ꞌ' | 'Ꞌ' | '`' }
 
 // Whether this could stand for a glottal stop or a long vowel. People type quotes for the first.
 fn is_mark(char: Char) -> Bool {
@@ -29,8 +54,10 @@ fn is_mark(char: Char) -> Bool {
 fn is_single_quote(char: Char) -> Bool { char is '\'' | '‘' | '’' | '‛' | '′' | '‾' }
 
 fn begins_with_combining_mark(word: Str) -> Bool {
-  word.chars.first() is some(char) and unicode.category(char) is :nonspacing_mark
+  word.chars.first() is some(char) and is_combining(char)
 }
+
+fn is_combining(char: Char) -> Bool { unicode.category(char) is :nonspacing_mark }
 
 fn ends_syllable(char: Char) -> Bool {
   char.is_space() or char is '_' | '-' | '\u{2010}'..='\u{2014}'

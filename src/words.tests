@@ -111,6 +111,8 @@ test "a glottal stop that stands alone doesn't move to the word before" {
   expect refusal(heading + "le {each("ʻ", "‛", "′", "‾")} a-va") == loose_mark
 }
 
+test "a single quote may close a quotation" { expect sung_by(:bass, "‘Ie-su,’ O") == "‘Ie- su,’ O" }
+
 fn each_neighbor() -> Str { each("", "a", " ", "-", "_", ",") }
 
 test "a glottal stop or a long-vowel mark stays with a sound of its own word" {
@@ -203,7 +205,7 @@ test "a line is accepted just when its glottal stop touches a letter" {
   stop = each("ʻ", "ʼ", "ꞌ", "Ꞌ", "`")
   (before, after) = ("le{each_part()}{each_part()}", "{each_part()}{each("", "a")}")
   touches =
-    ends_with_letter(before) or ["a", "F", "ō", "o"].any(letter => after.starts_with(letter))
+    ends_with_letter(before) or ["a", "F", "ō", "o", "e"].any(letter => after.starts_with(letter))
   expect refusal("{heading}{before}{stop}{after}") == if touches { none } else { loose_mark }
 }
 
