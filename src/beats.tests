@@ -192,3 +192,12 @@ test "a double bar that divides no bar changes nothing" (lengths: List<(Length, 
 test "a double bar divides a bar each time through a repeat" {
   expect in_three(["|: s | d:- || s | d:- :|"], pickup: 1).is_empty()
 }
+
+test "an extra bar line is named where it is and where its voice goes on" {
+  right = "d:r:m | d:- || s |: d:r:m :|"
+  expect in_three(["d:r | m | d:- || s |: d:r:m :|", right, right]) == [
+    "bar 1, soprano: 2 beats where there should be 3",
+    "bar 2, soprano: 1 beat where there should be 3",
+    "bar 5 (again), soprano: goes on after the alto has ended",
+  ]
+}

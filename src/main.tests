@@ -898,3 +898,39 @@ test "a mark that's apart from its letter is refused, with its line" with scenar
     }
   })
 }
+
+test "a missing bar line is named where it is and where its voice ends" with scenarios {
+  with_hymn(() => {
+    write_unison(
+      "| s | d:r:m:f | d:r:m:f | d:-:- || s | d:r:m:f | d:-:- |\n",
+      "beats: 4\npickup: 1\n\nFa-ʻa-fe-tai i le A-tu-a e\nʻIa vi-i-a pe-a",
+    )
+    write_file("pese/soprano.txt", "| s | d:r:m:f : d:r:m:f | d:-:- || s | d:r:m:f | d:-:- |\n")
+    expect run_command("check pese") == CommandResult {
+      exit_code: 1,
+      stdout: """
+        pese: bar 2, soprano: 8 beats where there should be 4
+        pese: bar 6, soprano: ends 1 bar before the alto
+
+        """,
+    }
+  })
+}
+
+test "a missing bar line before a repeat doesn't make the repeats differ" with scenarios {
+  with_hymn(() => {
+    write_unison(
+      "| d:r | m:f |: s:s | [1 l:s :| [2 r:d ||\n",
+      "beats: 2\n\nTa-tou pe-se\n|: A-le-lu-ia :|",
+    )
+    write_file("pese/tenor.txt", "| d:r : m:f |: s:s | [1 l:s :| [2 r:d ||\n")
+    expect run_command("check pese") == CommandResult {
+      exit_code: 1,
+      stdout: """
+        pese: bar 1, tenor: 4 beats where there should be 2
+        pese: bar 4, tenor: ends 1 bar before the soprano
+
+        """,
+    }
+  })
+}
