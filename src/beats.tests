@@ -85,8 +85,10 @@ fn type_out(bars: [PlannedBar]) -> Text {
 fn with_odd_voice(draft: Draft, odd: Voice, own_bars: [PlannedBar]) -> List<Misfit> {
   (right, own) = (type_out(draft.plan().0), type_out(own_bars))
   parts = helpers.parts_of(Voice.all.map(voice => if voice == odd { own[..] } else { right[..] }))
-  misfits(parts, Meter { beats: draft.beats, pickup: draft.pickup_beats() })
+  misfits(parts, meter_of(draft))
 }
+
+fn meter_of(draft: Draft) -> Meter { Meter { beats: draft.beats, pickup: draft.pickup_beats() } }
 
 test "a voice that differs from the other three is the only one named, with their length" (
   draft: Draft,
@@ -200,4 +202,43 @@ test "an extra bar line is named where it is and where its voice goes on" {
     "bar 2, soprano: 1 beat where there should be 3",
     "bar 5 (again), soprano: goes on after the alto has ended",
   ]
+}
+
+test "a bar line that's lost or added anywhere gets no good bar or other voice blamed" (
+  draft: Draft,
+) {
+  (planned, planned_turns) = draft.plan()
+  for odd in Voice.all {
+    for at in 0..planned.size {
+      // The bar is cut after this many beats, or is joined to the next if that's none.
+      for cut in 0..planned[at].beats {
+        var bars = copy planned, turns = copy planned_turns
+        if cut == 0 {
+          drafts.join_bars(edit bars, edit turns, at)
+        } else {
+          drafts.cut_bar(edit bars, edit turns, at, cut)
+        }
+
+        found = with_odd_voice(draft, odd, bars)
+        expect found.is_empty() == (bars == planned)
+        expect found.all(misfit => misfit.voice == odd)
+
+        // If two halves are joined, every bar fits the heading, and nothing shows where the slip
+        // is.
+        alone = misfits(helpers.parts_of([type_out(bars)]), meter_of(draft))
+        if alone.is_empty() { continue }
+
+        // The voice is told of its end, and otherwise of just the bars that would be wrong by
+        // themselves. Only the first of those gets its length from the other voices.
+        expect found.count(is_about_ending) == 1
+        named = found.filter(misfit => not is_about_ending(misfit))
+        expect named.map(misfit => misfit.place) == alone.map(misfit => misfit.place)
+        expect named[1..].map(misfit => misfit.reason) == alone[1..].map(misfit => misfit.reason)
+      }
+    }
+  }
+}
+
+fn is_about_ending(misfit: Misfit) -> Bool {
+  misfit.reason.starts_with("ends ") or misfit.reason.starts_with("goes on ")
 }

@@ -31,6 +31,8 @@ pub type Fault =
   | short_bar
   | long_bar
   | no_signs
+  | lost_bar_line
+  | extra_bar_line
   | other_line   // A plain bar line is typed as a double bar, or a double bar as a plain one.
   | loose_marks  // A bar's holds and underscores may have no note before them.
   | short_line
@@ -127,14 +129,19 @@ pub fn Draft.plan(self) -> (List<PlannedBar>, List<Turn>) {
 
 pub fn Draft.score(self, voice: Voice) -> Score {
   var (bars, turns) = @plan()
-  count = bars.size
 
-  // Only the first slip may lose the signs, so that most voices keep to the plan.
-  if @slips.first() is some(slip) and slip.fault == :no_signs and slip.voice == voice {
-    bars = bars.map(bar => PlannedBar { beats: bar.beats })
-    turns = List.filled_by(count, index => Turn { index })
+  // Only the first slip may change the order of the bars, so that most voices keep to the plan.
+  if @slips.first() is some(slip) and slip.voice == voice {
+    place = Int(slip.place) % bars.size
+    if slip.fault == :lost_bar_line { join_bars(edit bars, edit turns, place) }
+    if slip.fault == :extra_bar_line { cut_bar(edit bars, edit turns, place, 1) }
+    if slip.fault == :no_signs {
+      bars = bars.map(bar => PlannedBar { beats: bar.beats })
+      turns = List.filled_by(bars.size, index => Turn { index })
+    }
   }
 
+  count = bars.size
   motif = @motifs[Int(voice) % @motifs.size]
   var notation = "", written = List<List<Event>>(), next_beat = 0
   for index in 0..count {
@@ -158,6 +165,33 @@ pub fn Draft.score(self, voice: Voice) -> Score {
   }
 
   Score { notation, bars, turns, events }
+}
+
+// Takes out the bar line after this bar, if there's one with no repeat sign or ending.
+pub fn join_bars(edit bars: List<PlannedBar>, edit turns: List<Turn>, at: Int) {
+  if bars[at].closing != "" or bars.get(at + 1)?.opening is not some("| " | "|| ") { return }
+  next = bars.remove(at + 1)
+  bars[at].beats += next.beats
+  bars[at].closing = next.closing
+  turns.retain(turn => turn.index != at + 1)
+  for edit turn in turns {
+    if turn.index > at { turn.index -= 1 }
+  }
+}
+
+// Puts a bar line after this many of the bar's beats, if it has more.
+pub fn cut_bar(edit bars: List<PlannedBar>, edit turns: List<Turn>, at: Int, beats: Int) {
+  whole = bars[at]
+  if whole.beats <= beats { return }
+  bars[at] = PlannedBar { beats, opening: whole.opening }
+  bars.insert(at + 1, PlannedBar { beats: whole.beats - beats, closing: whole.closing })
+  var sung = List<Turn>()
+  for turn in turns {
+    if turn.index <= at { sung.push(turn) }
+    if turn.index >= at { sung.push(Turn { ..turn, index: turn.index + 1 }) }
+  }
+
+  turns = sung
 }
 
 fn type_bar(beats: [Beat], is_loose: Bool) -> (Text, List<Event>) {

@@ -62,20 +62,36 @@ fn bad_beats(draft: Draft, voice: Voice) -> List<Int> {
     // Of the voices whose bar fits, most have the say on its length, or the highest in a tie.
     lengths = scores
       .filter(other => other.turns.get(at)?.index == turn.index and fits(draft, other, at))
+      .filter(other => is_compared(draft, scores, other, at))
       .map(other => beats_at(other, at))
     most = lengths.map(length => lengths.count(other => other == length)).max()
     agreed = lengths.first_where(length => lengths.count(other => other == length) == most)
-    if not fits(draft, score, at) or agreed != beats_at(score, at) { bad.push(at) }
+    differs = is_compared(draft, scores, score, at) and agreed != beats_at(score, at)
+    if not fits(draft, score, at) or differs { bad.push(at) }
   }
 
   (_, planned) = draft.plan()
-  if score.turns != planned {
-    var at = 0
-    while at < score.turns.size - 1 and score.turns[at] == planned[at] { at += 1 }
+  shared = min(score.turns.size, planned.size)
+  turns_off = List.filled_by(shared, at => at).first_where(at => {
+    score.turns[at] != planned[at]
+      and is_compared(draft, scores, score, at)
+      and scores.any(other => other.turns == planned and is_compared(draft, scores, other, at))
+  })
+
+  if turns_off is some(at) {
     bad.push(at)
+  } else if score.turns.size != planned.size {
+    bad.push(min(shared, score.turns.size - 1))
   }
 
   bad
+}
+
+// If the voices have different numbers of written bars, a voice isn't compared with the others
+// after its first bar that doesn't fit the heading.
+fn is_compared(draft: Draft, scores: [Score], score: Score, at: Int) -> Bool {
+  scores.all(other => other.bars.size == score.bars.size)
+    or List.filled_by(at, earlier => earlier).all(earlier => fits(draft, score, earlier))
 }
 
 fn beats_at(score: Score, at: Int) -> Int { score.bars[score.turns[at].index].beats }
