@@ -17,6 +17,7 @@
 11. A chorus typed once gives the same sheets as the same chorus typed in every verse. Its repeat signs pair up within it, so one that repeats from its own start needs a `|:` when it's typed in a verse.
 12. Nothing that a verse's sheet names as not fitting is missing from the page or from `check`.
 13. With `--no-punctuation`, every syllable is under the same note as without it, and the same bars are named.
+14. One missing or extra bar line never gets another voice blamed.
 
 ## Other rules
 - The notation is what README.md defines. Anything else is refused, not guessed at.
@@ -27,7 +28,9 @@
 - Bars are numbered from 1 as they're written, so a pickup and each half of a divided bar have numbers. A bad bar inside a repeat is named each time that it's sung.
 - A first ending needs no `[2` after it. The jump past it counts as crossing a repeat sign.
 - A bar of the wrong length is told the length that it has in the voices that fit. If none does, it's told the heading's. Both halves of a divided bar are named if either is wrong.
-- After a bar of the wrong length, the voices start level again at the next bar line. So a voice that's missing a bar line is printed a bar early from there on, and the `!` is where that begins and where the voice ends.
+- After a bar of the wrong length, the voices start level again at the next bar line. So a voice that's missing a bar line is printed a bar early from there on.
+- README.md's limit on comparing voices goes by the order in which bars are sung. The first bar that doesn't fit is still compared. A later one that doesn't fit is told the heading's length, and none has a say in what another voice is told.
+- How early or late a voice ends is counted in bars as they're sung. A voice that's told that its repeats differ isn't also told of its end.
 - If the voices differ in their repeats, their number of bars or a bar's length, most of them are taken as right, and the highest voice in a tie.
 - A `_` straight after a rest, and a `-` that begins a voice, are named as not fitting.
 - A breath is printed as a space and `/` after its note, hold or rest, each time that it's sung. If that goes on as a bare `-`, the `/` follows the last bare `-`. It counts toward the width of its column and of the page.

@@ -13,7 +13,7 @@ pub fn misfits(parts: [Part], meter: Meter) -> List<Misfit> {
       and every other in parts { same_order(part, other) and same_lengths(part, other) }
   }
 
-  found = parts.filter_map(opening_hold) + wrong_lengths(parts, meter) + wrong_turns(parts)
+  found = parts.filter_map(opening_hold) + wrong_lengths(parts, meter) + wrong_turns(parts, meter)
   found.sorted_by(misfit => misfit.first)
 }
 
@@ -84,16 +84,31 @@ fn fitting_bars(bars: [SungBar], meter: Meter) -> List<Bool> {
   fits
 }
 
+// How many of the voice's bars, as they're sung, are compared with the other voices'. If the voices
+// have different numbers of written bars, one that doesn't fit may have lost or gained a bar line.
+// The bars after it would then be set against the wrong ones.
+fn compared_count(part: Part, parts: [Part], meter: Meter) -> Int {
+  claim 0 <= result <= part.bars.size
+  claim if keeps_meter(part, meter) { result == part.bars.size }
+
+  if parts.all(other => written_count(other) == written_count(part)) { return part.bars.size }
+  first_bad = fitting_bars(part.bars, meter).find(false) else return part.bars.size
+  first_bad + 1
+}
+
+fn written_count(part: Part) -> Int { part.bars.count(sung => not sung.visit.is_again) }
+
 fn wrong_lengths(parts: [Part], meter: Meter) -> List<Misfit> {
   claim names_bad_bars(result, parts, meter)
   claim result.is_empty() == all_lengths_fit(parts, meter)
 
   fits = parts.map(part => fitting_bars(part.bars, meter))
+  compared = parts.map(part => compared_count(part, parts, meter))
   var found = List<Misfit>()
   for row, part in parts {
     invariant if found.is_empty() {
       every earlier in parts[..row] {
-        keeps_meter(earlier, meter) and agrees(parts, fits, earlier, earlier.bars.size)
+        keeps_meter(earlier, meter) and agrees(parts, fits, compared, earlier, earlier.bars.size)
       }
     } else {
       not all_lengths_fit(parts, meter)
@@ -107,14 +122,19 @@ fn wrong_lengths(parts: [Part], meter: Meter) -> List<Misfit> {
       }
 
       invariant if found.is_empty() {
-        before.is_empty() and agrees(parts, fits, part, at)
+        before.is_empty() and agrees(parts, fits, compared, part, at)
       } else {
         not all_lengths_fit(parts, meter)
       }
 
       beats = sung.bar.beats()
       length = beats.with_noun("beat", "beats")
-      agreed = agreed_length(parts, fits, at, sung.visit.index)
+      agreed = if at < compared[row] {
+        agreed_length(parts, fits, compared, at, sung.visit.index)
+      } else {
+        none
+      }
+
       if not fits[row][at] {
         wanted = agreed?.beats else usual_beats(meter, at)
         reason = if beats == wanted {
@@ -137,9 +157,17 @@ data BarLength { voice: Voice, beats: Int }
 
 // Some bars have a choice of lengths. Of the voices that are at this written bar and fit the meter
 // there, most are taken as right, or the highest in a tie.
-fn agreed_length(parts: [Part], fits: [List<Bool>], at: Int, written: Size) -> BarLength? {
+fn agreed_length(
+  parts: [Part],
+  fits: [List<Bool>],
+  compared: [Int],
+  at: Int,
+  written: Size,
+) -> BarLength? {
   claim result is not none or every row, part in parts {
-    length_at(part, at, written) is none or fits.get(row)?.get(at) != true
+    length_at(part, at, written) is none
+      or fits.get(row)?.get(at) != true
+      or at >= (compared.get(row) else 0)
   }
 
   claim if result is some(agreed) {
@@ -152,7 +180,10 @@ fn agreed_length(parts: [Part], fits: [List<Bool>], at: Int, written: Size) -> B
       any other in parts { length_at(other, at, written) == length.beats }
     }
 
-    if part.bars.get(at) is some(sung) and sung.visit.index == written and fits[row][at] {
+    if part.bars.get(at) is some(sung)
+        and sung.visit.index == written
+        and fits[row][at]
+        and at < compared[row] {
       lengths.push(BarLength { voice: part.voice, beats: sung.bar.beats() })
     }
   }
@@ -161,24 +192,38 @@ fn agreed_length(parts: [Part], fits: [List<Bool>], at: Int, written: Size) -> B
 }
 
 // Finds where each voice leaves the order of bars that most of the voices follow.
-fn wrong_turns(parts: [Part]) -> List<Misfit> {
-  claim result.is_empty() == every part in parts {
-    every other in parts { same_order(part, other) }
+fn wrong_turns(parts: [Part], meter: Meter) -> List<Misfit> {
+  claim if every part in parts { keeps_meter(part, meter) } {
+    result.is_empty() == every part in parts {
+      every other in parts { same_order(part, other) }
+    }
   }
 
   lead = parts.min_by(part => parts.count(other => other.visits() != part.visits())) else return []
-  parts.filter_map(part => wrong_turn(part, lead))
+  guides = parts.filter_map(part => {
+    if part.visits() != lead.visits() { return none }
+    Guide { voice: part.voice, compared: compared_count(part, parts, meter) }
+  })
+
+  parts.filter_map(part => wrong_turn(part, compared_count(part, parts, meter), lead, guides))
 }
 
-fn wrong_turn(part: Part, lead: Part) -> Misfit? {
-  claim (result is none) == same_order(part, lead)
+// A voice that follows the lead's order, and how many of its bars are compared.
+data Guide { voice: Voice, compared: Int }
+
+// Repeats differ only at a bar that's compared, both in this voice and in one of the guides.
+fn wrong_turn(part: Part, compared: Int, lead: Part, guides: [Guide]) -> Misfit? {
+  claim if compared == part.bars.size and any guide in guides { guide.compared == lead.bars.size } {
+    (result is none) == same_order(part, lead)
+  }
 
   others = "the {lead.voice.name}"
   for at, sung in part.bars {
     theirs = lead.bars.get(at) else return part.misfit(at, at, "goes on after {others} has ended")
-    if sung.visit != theirs.visit {
-      return part.misfit(at, at, "the repeats differ, as {others} is at bar {theirs.visit.label()}")
-    }
+    if sung.visit == theirs.visit or at >= compared { continue }
+    guide = guides.first_where(each => at < each.compared) else continue
+    place = theirs.visit.label()
+    return part.misfit(at, at, "the repeats differ, as the {guide.voice.name} is at bar {place}")
   }
 
   if part.bars.size == lead.bars.size { return none }
@@ -239,9 +284,10 @@ spec fn length_at(part: Part, at: Int, written: Size) -> Int? {
 }
 
 // Whether the voice's first `count` bars have the agreed lengths.
-spec fn agrees(parts: [Part], fits: [List<Bool>], part: Part, count: Int) -> Bool {
+spec fn agrees(parts: [Part], fits: [List<Bool>], compared: [Int], part: Part, count: Int) -> Bool {
   every at, sung in part.bars {
-    at >= count or agreed_length(parts, fits, at, sung.visit.index)?.beats == length_of(sung.bar)
+    at >= count
+      or agreed_length(parts, fits, compared, at, sung.visit.index)?.beats == length_of(sung.bar)
   }
 }
 

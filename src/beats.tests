@@ -242,3 +242,26 @@ test "a bar line that's lost or added anywhere gets no good bar or other voice b
 fn is_about_ending(misfit: Misfit) -> Bool {
   misfit.reason.starts_with("ends ") or misfit.reason.starts_with("goes on ")
 }
+
+test "with as many written bars as the others, a voice is still compared after a bad bar" {
+  right = "s | d:r:m | d:-"
+  expect in_three(["s | d:r:m:f | d:-:-", right, right], pickup: 1) == [
+    "bar 2, soprano: 4 beats where there should be 3",
+    "bar 3, soprano: 3 beats where the alto has 2",
+  ]
+}
+
+test "a voice whose bars all fit is compared with those that are still in step" {
+  right = "d:r:m | d:r:m |: d:r:m :|"
+  expect in_three(["d | d:r:m |: d:r:m :|", right, "d:r:m |: d:r:m :|", right]) == [
+    "bar 1, soprano: 1 beat where there should be 3",
+    "bar 2 (again), tenor: the repeats differ, as the alto is at bar 3",
+  ]
+}
+
+test "the bars after a missing bar line have no say in another voice's lengths" {
+  expect in_three(["d:r:m:d:r:m | d || r:m | d:r:m", "d:r:m | d:r:m | d:r || m | d:r:m"]) == [
+    "bar 1, soprano: 6 beats where there should be 3",
+    "bar 5, alto: goes on after the soprano has ended",
+  ]
+}
