@@ -934,3 +934,23 @@ test "a missing bar line before a repeat doesn't make the repeats differ" with s
     }
   })
 }
+
+test "a good bar isn't told to change after a slip in a repeat sign" with scenarios {
+  with_hymn(() => {
+    write_unison(
+      "| s | d:r:m:f | d:-:- :| s | d:r:m:f | d:-:- ||\n",
+      "beats: 4\npickup: 1\n\n|: Le A-tu-a le-lei :|\nʻIa vi-i-a pe-a",
+    )
+    write_file("pese/soprano.txt", "| s | d:r:m:f | d:-:- | s | d:r:m:f | d:-:- ||\n")
+    expect run_command("check pese") == CommandResult {
+      exit_code: 1,
+      stdout: """
+        pese: bar 3, soprano: 3 beats, and nothing across a repeat sign or a double bar makes it up to 4
+        pese: bar 4, soprano: 1 beat, and nothing across a repeat sign or a double bar makes it up to 4
+        pese: bar 4, soprano: the repeats differ, as the alto is at bar 1 (again)
+        pese: bar 6, soprano: verse 1 has no note for "ʻIa vi- i- a pe- a", in the phrase from bar 1
+
+        """,
+    }
+  })
+}
