@@ -90,6 +90,10 @@ fn with_odd_voice(draft: Draft, odd: Voice, own_bars: [PlannedBar]) -> List<Misf
 
 fn meter_of(draft: Draft) -> Meter { Meter { beats: draft.beats, pickup: draft.pickup_beats() } }
 
+fn asked_length(misfit: Misfit) -> Int? {
+  misfit.reason.cut_text(" where ").1?.words().last()?.to_int()
+}
+
 test "a voice that differs from the other three is the only one named, with their length" (
   draft: Draft,
 ) {
@@ -112,8 +116,8 @@ test "a voice that differs from the other three is the only one named, with thei
 
             // A bar is told the right length, unless it has that already.
             index = turns[misfit.first].index
-            asked = misfit.message().cut_text(" where ").1?.words().last()?.to_int()
-            expect asked == if bars[index] == planned[index] { none } else { planned[index].beats }
+            expect asked_length(misfit)
+              == if bars[index] == planned[index] { none } else { planned[index].beats }
           }
         }
       }
@@ -264,4 +268,38 @@ test "the bars after a missing bar line have no say in another voice's lengths" 
     "bar 1, soprano: 6 beats where there should be 3",
     "bar 5, alto: goes on after the soprano has ended",
   ]
+}
+
+// The bars with a :| added or lost at one place, and with all of their signs lost.
+fn with_wrong_signs(planned: [PlannedBar], at: Int) -> List<List<PlannedBar>> {
+  var toggled = copy planned
+  toggled[at].closing = if planned[at].closing == "" { ":|" } else { "" }
+  [toggled, planned.map(bar => PlannedBar { beats: bar.beats })]
+}
+
+test "whatever a voice's repeat signs, just its wrong bar is told to change, to the others' length" (
+  draft: Draft,
+  odd: Voice,
+  wrong: u8,
+) {
+  (planned, _) = draft.plan()
+  long = Int(wrong) % planned.size
+  for at in 0..planned.size {
+    for signed in with_wrong_signs(planned, at) {
+      for extra in 0..=1 {
+        var bars = copy signed
+        bars[long].beats += extra
+
+        // Signs that don't pair up are refused.
+        own = helpers.parts_of([type_out(bars)]) catch _ { continue }
+        found = with_odd_voice(draft, odd, bars)
+        expect found.all(misfit => misfit.voice == odd)
+        for position, sung in own[0].bars {
+          index = sung.visit.index
+          asked = found.filter(misfit => misfit.first == position).filter_map(asked_length)
+          expect asked == if index == long and extra > 0 { [planned[index].beats] } else { [] }
+        }
+      }
+    }
+  }
 }

@@ -60,10 +60,14 @@ fn bad_beats(draft: Draft, voice: Voice) -> List<Int> {
   scores = Voice.all.map(each => draft.score(each))
   for at, turn in score.turns {
     // Of the voices whose bar fits, most have the say on its length, or the highest in a tie.
-    lengths = scores
-      .filter(other => other.turns.get(at)?.index == turn.index and fits(draft, other, at))
-      .filter(other => is_compared(draft, scores, other, at))
-      .map(other => beats_at(other, at))
+    lengths = scores.filter_map(other => {
+      is_there = other.turns.get(at)?.index == turn.index
+      if not is_there and other.bars.size != score.bars.size { return none }
+      theirs = if is_there { at } else { try other.turns.find(drafts.Turn { index: turn.index }) }
+      has_say = fits(draft, other, theirs) and is_compared(draft, scores, other, theirs)
+      if has_say { beats_at(other, theirs) } else { none }
+    })
+
     most = lengths.map(length => lengths.count(other => other == length)).max()
     agreed = lengths.first_where(length => lengths.count(other => other == length) == most)
     differs = is_compared(draft, scores, score, at) and agreed != beats_at(score, at)
