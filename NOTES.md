@@ -27,7 +27,9 @@
 - A bar that's cut in three is named, whichever signs cut it.
 - Bars are numbered from 1 as they're written, so a pickup and each half of a divided bar have numbers. A bad bar inside a repeat is named each time that it's sung.
 - A first ending needs no `[2` after it. The jump past it counts as crossing a repeat sign.
-- A bar of the wrong length is told the length that it has in the voices that fit. If none does, it's told the heading's. Both halves of a divided bar are named if either is wrong.
+- A bar of the wrong length is told the length that the same written bar has in the voices that fit there, wherever they are in their repeats. If none does, it's told the heading's. A voice that's elsewhere in its repeats is judged by the first time that it sings the bar.
+- If the voices have different numbers of written bars, a bar that fits the heading is compared only with the voices that are singing the same written bar with it.
+- Both halves of a divided bar are named if either is wrong.
 - After a bar of the wrong length, the voices start level again at the next bar line. So a voice that's missing a bar line is printed a bar early from there on.
 - README.md's limit on comparing voices goes by the order in which bars are sung. The first bar that doesn't fit is still compared. A later one that doesn't fit is told the heading's length, and none has a say in what another voice is told.
 - How early or late a voice ends is counted in bars as they're sung. A voice that's told that its repeats differ isn't also told of its end.

@@ -91,51 +91,60 @@ fn compared_count(part: Part, parts: [Part], meter: Meter) -> Int {
   claim 0 <= result <= part.bars.size
   claim if keeps_meter(part, meter) { result == part.bars.size }
 
-  if parts.all(other => written_count(other) == written_count(part)) { return part.bars.size }
+  if have_same_count(parts) { return part.bars.size }
   first_bad = fitting_bars(part.bars, meter).find(false) else return part.bars.size
   first_bad + 1
 }
 
-fn written_count(part: Part) -> Int { part.bars.count(sung => not sung.visit.is_again) }
+// Whether the voices all have the same number of written bars.
+fn have_same_count(parts: [Part]) -> Bool {
+  counts = parts.map(part => part.bars.count(sung => not sung.visit.is_again))
+  counts.min() == counts.max()
+}
 
 fn wrong_lengths(parts: [Part], meter: Meter) -> List<Misfit> {
   claim names_bad_bars(result, parts, meter)
-  claim result.is_empty() == all_lengths_fit(parts, meter)
+  claim if result.is_empty() { all_lengths_fit(parts, meter) }
+  claim if all_lengths_fit(parts, meter) and all_in_order(parts) { result.is_empty() }
 
-  fits = parts.map(part => fitting_bars(part.bars, meter))
-  compared = parts.map(part => compared_count(part, parts, meter))
+  surveys = parts.map(part => Survey(part, parts, meter))
+  same_count = have_same_count(parts)
   var found = List<Misfit>()
   for row, part in parts {
     invariant if found.is_empty() {
       every earlier in parts[..row] {
-        keeps_meter(earlier, meter) and agrees(parts, fits, compared, earlier, earlier.bars.size)
+        keeps_meter(earlier, meter) and agrees(parts, surveys, earlier, earlier.bars.size)
       }
     } else {
-      not all_lengths_fit(parts, meter)
+      not (all_lengths_fit(parts, meter) and all_in_order(parts))
     }
 
     spec before = found
     for at, sung in part.bars {
       invariant names_bad_bars(found, parts[..row], meter)
       invariant every past in 0..at {
-        fits[row][past] or any misfit in found { names(misfit, part, past) }
+        surveys[row].fits[past] or any misfit in found { names(misfit, part, past) }
       }
 
       invariant if found.is_empty() {
-        before.is_empty() and agrees(parts, fits, compared, part, at)
+        before.is_empty() and agrees(parts, surveys, part, at)
       } else {
-        not all_lengths_fit(parts, meter)
+        not (all_lengths_fit(parts, meter) and all_in_order(parts))
       }
 
       beats = sung.bar.beats()
       length = beats.with_noun("beat", "beats")
-      agreed = if at < compared[row] {
-        agreed_length(parts, fits, compared, at, sung.visit.index)
+      fits = surveys[row].fits[at]
+
+      // A voice that has lost or gained a bar numbers the rest differently. So a bar that fits
+      // isn't named for differing from one that may only share its number.
+      agreed = if at < surveys[row].compared {
+        agreed_length(parts, surveys, at, sung.visit.index, looks_elsewhere: same_count or not fits)
       } else {
         none
       }
 
-      if not fits[row][at] {
+      if not fits {
         wanted = agreed?.beats else usual_beats(meter, at)
         reason = if beats == wanted {
           "{length}, and nothing across a repeat sign or a double bar makes it up to {meter.beats}"
@@ -153,38 +162,56 @@ fn wrong_lengths(parts: [Part], meter: Meter) -> List<Misfit> {
   found
 }
 
+// What's worked out once about a voice's bars. `first_times` has the position at which each written
+// bar is first sung.
+data Survey { fits: List<Bool>, compared: Int, first_times: List<Int> }
+
+fn Survey.new(part: Part, parts: [Part], meter: Meter) -> Survey {
+  Survey {
+    fits: fitting_bars(part.bars, meter),
+    compared: compared_count(part, parts, meter),
+    first_times: List
+      .filled_by(part.bars.size, at => at)
+      .filter(at => not part.bars[at].visit.is_again),
+  }
+}
+
 data BarLength { voice: Voice, beats: Int }
 
-// Some bars have a choice of lengths. Of the voices that are at this written bar and fit the meter
-// there, most are taken as right, or the highest in a tie.
+// Some bars have a choice of lengths. Of the voices that fit the meter at this written bar, most
+// are taken as right, or the highest in a tie. A voice that's singing another bar at this position
+// counts if `looks_elsewhere`, and is taken at the first time that it sings this one.
 fn agreed_length(
   parts: [Part],
-  fits: [List<Bool>],
-  compared: [Int],
+  surveys: [Survey],
   at: Int,
   written: Size,
+  looks_elsewhere: Bool,
 ) -> BarLength? {
   claim result is not none or every row, part in parts {
-    length_at(part, at, written) is none
-      or fits.get(row)?.get(at) != true
-      or at >= (compared.get(row) else 0)
+    length_at(part, at, written) is none or not has_say(surveys.get(row), at)
   }
 
   claim if result is some(agreed) {
-    any part in parts { length_at(part, at, written) == agreed.beats }
+    any part in parts {
+      length_at(part, at, written) is none or length_at(part, at, written) == agreed.beats
+    }
   }
 
   var lengths = List<BarLength>()
   for row, part in parts {
     invariant every length in lengths {
-      any other in parts { length_at(other, at, written) == length.beats }
+      any other in parts {
+        length_at(other, at, written) is none or length_at(other, at, written) == length.beats
+      }
     }
 
-    if part.bars.get(at) is some(sung)
-        and sung.visit.index == written
-        and fits[row][at]
-        and at < compared[row] {
-      lengths.push(BarLength { voice: part.voice, beats: sung.bar.beats() })
+    survey = surveys[row]
+    is_here = part.bars.get(at)?.visit.index == written
+    if not is_here and not looks_elsewhere { continue }
+    position = if is_here { at } else { survey.first_times.get(written) else continue }
+    if survey.fits[position] and position < survey.compared {
+      lengths.push(BarLength { voice: part.voice, beats: part.bars[position].bar.beats() })
     }
   }
 
@@ -194,9 +221,7 @@ fn agreed_length(
 // Finds where each voice leaves the order of bars that most of the voices follow.
 fn wrong_turns(parts: [Part], meter: Meter) -> List<Misfit> {
   claim if every part in parts { keeps_meter(part, meter) } {
-    result.is_empty() == every part in parts {
-      every other in parts { same_order(part, other) }
-    }
+    result.is_empty() == all_in_order(parts)
   }
 
   lead = parts.min_by(part => parts.count(other => other.visits() != part.visits())) else return []
@@ -264,6 +289,12 @@ spec fn same_order(part: Part, other: Part) -> Bool {
     and every at, sung in part.bars { sung.visit == other.bars[at].visit }
 }
 
+spec fn all_in_order(parts: [Part]) -> Bool {
+  every part in parts {
+    every other in parts { same_order(part, other) }
+  }
+}
+
 // Wherever the two are at the same written bar, they give it the same length.
 spec fn same_lengths(part: Part, other: Part) -> Bool {
   every at in 0..min(part.bars.size, other.bars.size) {
@@ -283,11 +314,16 @@ spec fn length_at(part: Part, at: Int, written: Size) -> Int? {
   if sung.visit.index == written { length_of(sung.bar) } else { none }
 }
 
+spec fn has_say(survey: Survey?, at: Int) -> Bool {
+  survey is some(known) and known.fits.get(at) == true and at < known.compared
+}
+
 // Whether the voice's first `count` bars have the agreed lengths.
-spec fn agrees(parts: [Part], fits: [List<Bool>], compared: [Int], part: Part, count: Int) -> Bool {
+spec fn agrees(parts: [Part], surveys: [Survey], part: Part, count: Int) -> Bool {
   every at, sung in part.bars {
     at >= count
-      or agreed_length(parts, fits, compared, at, sung.visit.index)?.beats == length_of(sung.bar)
+      or agreed_length(parts, surveys, at, sung.visit.index, have_same_count(parts))?.beats
+        == length_of(sung.bar)
   }
 }
 

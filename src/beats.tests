@@ -303,3 +303,24 @@ test "whatever a voice's repeat signs, just its wrong bar is told to change, to 
     }
   }
 }
+
+test "voices whose repeats are wrong don't outvote those that are elsewhere" {
+  right = "s | d:- :| s | d:-"
+  expect in_three(["s | d:- || s | d:-:-", "s | d:- || s | d:-", right, right], pickup: 1)
+      .filter(message => message.contains(" where "))
+    == ["bar 4, soprano: 3 beats where the alto has 2"]
+}
+
+test "a bar that fits isn't set against one that only shares its number" {
+  right = "s | d:r:m | d:- :| s | d:r:m | d:-"
+  expect in_three(["s | d:r:m | d:- : s | d:r:m | d:-", right, right], pickup: 1) == [
+    "bar 3, soprano: 3 beats where the alto has 2",
+    "bar 4, soprano: the repeats differ, as the alto is at bar 1 (again)",
+  ]
+}
+
+test "a bar that doesn't fit is told its length, though a later bar line is missing" {
+  right = "s | d:- :| s | d:r:m | d:-"
+  expect in_three(["s | d:r:m | s:s | d:r:m : d:-", right, right], pickup: 1)
+    .has("bar 3, soprano: 2 beats where there should be 1")
+}

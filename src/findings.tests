@@ -62,7 +62,7 @@ fn bad_beats(draft: Draft, voice: Voice) -> List<Int> {
     // Of the voices whose bar fits, most have the say on its length, or the highest in a tie.
     lengths = scores.filter_map(other => {
       is_there = other.turns.get(at)?.index == turn.index
-      if not is_there and other.bars.size != score.bars.size { return none }
+      if not is_there and scores.any(each => each.bars.size != score.bars.size) { return none }
       theirs = if is_there { at } else { try other.turns.find(drafts.Turn { index: turn.index }) }
       has_say = fits(draft, other, theirs) and is_compared(draft, scores, other, theirs)
       if has_say { beats_at(other, theirs) } else { none }
