@@ -954,3 +954,14 @@ test "a good bar isn't told to change after a slip in a repeat sign" with scenar
     }
   })
 }
+
+test "a verse's number is refused, with its line" with scenarios {
+  reason = "leave out the number, as verses are numbered for you"
+  with_hymn(() => {
+    write_unison("| d : r : m : f |\n", "beats: 4\n\nFaʻa-fe-tai i\n\n2. Ta-tou pe-se")
+    for command in ["check pese", "book pese", "sheet pese --no-punctuation"] {
+      expect run_command(command)
+        == CommandResult { exit_code: 2, stderr: "pese: hymn.txt: line 6: {reason}\n" }
+    }
+  })
+}
