@@ -215,3 +215,25 @@ test "a line is accepted just when its combining macron is on a letter" {
   expect refusal("{heading}{before}\u{304}{each_part()}")
     == if is_on_letter { none } else { loose_mark }
 }
+
+const numbered = "leave out the number, as verses are numbered for you"
+
+test "a number before a line's first letter is refused, however and wherever it's typed" {
+  number = "{each("", "(", "“", "# ")}{each("2", "10", "２")}{each("", " ", ". ", ")", "-")}"
+  rest = each("Ta-tou", "ʻO le", "[SA] Ta-tou", "|: Ta-tou :|", "")
+  above = each("", "a\n", "a\n\n", "a\n\nTali:\n")
+  expect refusal("{heading}{above}{each("", "[TB] ", "|: ")}{number}{rest}")
+    == "line {4 + above.count("\n")}: {numbered}"
+}
+
+test "no accepted line sings a digit before its first letter" (first: Char, second: Char) {
+  words = read_words("{heading}{first}{second}{each("a", "2a")}") catch _ { return }
+  chars = words.verses[0].lines[0].syllables[0].char_list()
+  expect chars.first_where(char => unicode.is_digit(char) or unicode.is_letter(char)) is some(char)
+    and unicode.is_letter(char)
+}
+
+test "a later digit is kept, and so is one in the heading" {
+  expect sung_by(:bass, "a2 e 3 4o") == "a2 e3 4o"
+  expect read_words("title: 2. Pese\nbeats: 4\n\na").heading.title == "2. Pese"
+}
