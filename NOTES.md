@@ -38,6 +38,7 @@
 - A breath is printed as a space and `/` after its note, hold or rest, each time that it's sung. If that goes on as a bare `-`, the `/` follows the last bare `-`. It counts toward the width of its column and of the page.
 - A phrase that's all rests uses up no line of the words.
 - Punctuation that stands alone takes no note, and joins the syllable before it, or the first one in its line.
+- A digit before a line's first vowel or consonant gets "leave out the number", in the chorus too, and even if the line has no letter. It may be any script's 0 to 9, but `²` and `①` aren't digits.
 - Repeat signs and voice letters in the words apply to whole lines.
 - The chorus's lines come after each verse's own, wherever it's typed. So a verse that lacks a line has the chorus a phrase early, and a slip in the chorus is named as the verses'.
 - A second chorus, a chorus with no lines and a chorus with no verse are refused, with the number of the `Tali:` or `Chorus:` line. So is any other line that begins that way, in capitals or not, even in the heading. After voice letters or a `|:`, or with a space before its colon, `Tali` is a word to sing.

@@ -174,6 +174,11 @@ const sign_chars = ascii_set("|[]")
 fn read_line(line: TypedLine) -> Line {
   (voices, text) = cut_voices(unicode.trim(line.text.trim_prefix("|:").trim_suffix(":|")))
     else fail line.mistake("expected some of S, A, T and B in the brackets, as in [TB]")
+  (before_letter, _) = unicode.split_prefix_where(text, char => not syllables.is_sung(char))
+  if before_letter.chars.any(unicode.is_digit) {
+    fail line.mistake("leave out the number, as verses are numbered for you")
+  }
+
   if text.find_in(sign_chars) is not none {
     fail line.mistake("signs go at the ends of a line, as in |: [TB] words :|")
   }
