@@ -9,7 +9,7 @@
 3. No syllable is dropped or moved out of order to make a verse fit. What doesn't fit is shown.
 4. Long-vowel marks and glottal stop letters stay exactly as they were typed. None that touches its letter is lost or moved, even with `--no-punctuation`.
 5. Unfolding the repeats loses no bar.
-6. A bar whose words or beats don't fit is named.
+6. A bar whose beats don't fit is named, and so is a phrase with too many syllables or too few. Two slips in one phrase can cancel out.
 7. The new reader finds the same notes as the Python one.
 8. Every breath that a voice takes is on the sheet, once, in that voice's row, and no other is.
 9. A double bar never excuses a bar that's too long, or two short bars that don't make exactly a full one.
@@ -29,14 +29,14 @@
 - A first ending needs no `[2` after it. The jump past it counts as crossing a repeat sign.
 - A bar of the wrong length is told the length that the same written bar has in the voices that fit there, wherever they are in their repeats. If none does, it's told the heading's. A voice that's elsewhere in its repeats is judged by the first time that it sings the bar.
 - If the voices have different numbers of written bars, a bar that fits the heading is compared only with the voices that are singing the same written bar with it.
-- Both halves of a divided bar are named if either is wrong.
+- If the halves of a divided bar don't make a full one, each is named unless it fits by itself, as a full bar or as a last bar that leaves out the pickup.
 - After a bar of the wrong length, the voices start level again at the next bar line. So a voice that's missing a bar line is printed a bar early from there on.
 - README.md's limit on comparing voices goes by the order in which bars are sung. The first bar that doesn't fit is still compared. A later one that doesn't fit is told the heading's length, and none has a say in what another voice is told.
 - How early or late a voice ends is counted in bars as they're sung. A voice that's told that its repeats differ isn't also told of its end.
-- If the voices differ in their repeats, their number of bars or a bar's length, most of them are taken as right, and the highest voice in a tie.
+- If the voices differ in a bar's length, most of them are taken as right, and the highest voice in a tie. The same goes for the order of their bars, which is compared whole, from start to end. So voices with the same repeats don't count as agreeing if they end at different bars.
 - A `_` straight after a rest, and a `-` that begins a voice, are named as not fitting.
 - A breath is printed as a space and `/` after its note, hold or rest, each time that it's sung. If that goes on as a bare `-`, the `/` follows the last bare `-`. It counts toward the width of its column and of the page.
-- A phrase that's all rests uses up no line of the words.
+- A phrase that's all rests uses up no line of the words. So a voice that rests through a line sings it late, unless the line's voice letters leave that voice out.
 - Punctuation that stands alone takes no note, and joins the syllable before it, or the first one in its line.
 - A digit before a line's first vowel or consonant gets "leave out the number", in the chorus too, and even if the line has no letter. It may be any script's 0 to 9, but `²` and `①` aren't digits.
 - Repeat signs and voice letters in the words apply to whole lines.
