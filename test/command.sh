@@ -28,6 +28,18 @@ yes '|: ʻIa mā-lō :|' | head -n 10000 >> long/hymn.txt
 test "$(grep -o 'lō' sheet | wc -l)" -eq 80000
 test "$(grep -o ':s /' sheet | wc -l)" -eq 80000
 
+# One missing bar line near the start blames none of the bars after it.
+cp -R long slipped
+sed '1s/.*/| d : r._m : 0 : s \/ : d : r._m : 0 : s \/ :|/; 2d' long/alto.txt > slipped/alto.txt
+status=0
+"$PROGRAM" check slipped > findings || status=$?
+test $status -eq 1
+diff - findings <<END
+slipped: bar 1, alto: 8 beats where there should be 4
+slipped: bar 1 (again), alto: 8 beats where there should be 4
+slipped: bar 9999 (again), alto: ends 2 bars before the soprano
+END
+
 # The same tune with three verses, and a chorus for its second half that lacks a syllable a line.
 {
   printf 'title: Long\nbeats: 4\n\nTali:\n'
