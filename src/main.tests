@@ -965,3 +965,216 @@ test "a verse's number is refused, with its line" with scenarios {
     }
   })
 }
+
+test "halves, thirds and quarters line up, each time through a repeat" with scenarios {
+  with_hymn(() => {
+    write_file("pese/soprano.txt", "|: d,r,m : f | [1 s : s / :| [2 r : d / ||\n")
+    write_file("pese/alto.txt", "|: s1.s1 : d.,d | [1 t1 : t1 / :| [2 t1 : s1 / ||\n")
+    write_file("pese/tenor.txt", "|: m,m.s : l | [1 s : r / :| [2 f : m / ||\n")
+    write_file("pese/bass.txt", "|: d.d,d : f1 | [1 s1 : s1 / :| [2 s1 : d1 / ||\n")
+    write_file("pese/hymn.txt", "title: Pese\nkey: F\nbeats: 2\n\n|: A-le-lu-ia, ō mai :|\n")
+    expect run_command("sheet pese --width 50") == CommandResult {
+      stdout: """
+        Pese
+        Verse 1, key F, 2 beats in a bar
+
+          1
+        S |d   -   ,r    -   ,m    -   :f    -  -   |
+           A-       le-       lu-       ia,
+        A |s1  -    -   .s1   -    -   :d   .- ,d   |
+           A-            le-            lu-     ia,
+        T |m  ,m    -   .s    -    -   :l    -  -   |
+           A-  le-       lu-            ia,
+        B |d   -    -   .d    -   ,d   :f1   -  -   |
+           A-            le-       lu-  ia,
+
+          2
+        S |s  :s /  |
+           ō   mai
+        A |t1 :t1 / |
+           ō   mai
+        T |s  :r /  |
+           ō   mai
+        B |s1 :s1 / |
+           ō   mai
+
+          1 (again)
+        S |d   -   ,r    -   ,m    -   :f    -  -   |
+           A-       le-       lu-       ia,
+        A |s1  -    -   .s1   -    -   :d   .- ,d   |
+           A-            le-            lu-     ia,
+        T |m  ,m    -   .s    -    -   :l    -  -   |
+           A-  le-       lu-            ia,
+        B |d   -    -   .d    -   ,d   :f1   -  -   |
+           A-            le-       lu-  ia,
+
+          3
+        S |r  :d /  |
+           ō   mai
+        A |t1 :s1 / |
+           ō   mai
+        T |f  :m /  |
+           ō   mai
+        B |s1 :d1 / |
+           ō   mai
+
+        """,
+    }
+  })
+}
+
+test "a voice without the repeat is printed beside the others, under both bars' numbers"
+    with scenarios {
+  with_hymn(() => {
+    write_file("pese/soprano.txt", "|: d : r / :| m : d / |\n")
+    write_file("pese/alto.txt", "|: d : r / :| m : d / |\n")
+    write_file("pese/tenor.txt", "|: d : r / :| m : d / |\n")
+    write_file("pese/bass.txt", "| d : s1 / | d : d1 / |\n")
+    write_file("pese/hymn.txt", "title: Pese\nbeats: 2\n\nTa-tou\n[SAT] Ta-tou\nō mai\n")
+    expect run_command("sheet pese") == CommandResult {
+      exit_code: 1,
+      stdout: """
+        Pese
+        Verse 1, 2 beats in a bar
+
+          1          1 (again)/2 ! 2
+        S |d   :r /  |d   :r /     |m :d / |
+           Ta-  tou   Ta-  tou      ō  mai
+        A |d   :r /  |d   :r /     |m :d / |
+           Ta-  tou   Ta-  tou      ō  mai
+        T |d   :r /  |d   :r /     |m :d / |
+           Ta-  tou   Ta-  tou      ō  mai
+        B |d   :s1 / |d   :d1 /    |       |
+           Ta-  tou   ō    mai
+
+        ! bar 2, bass: the repeats differ, as the soprano is at bar 1 (again)
+
+        """,
+    }
+  })
+}
+
+test "repeats are set against the highest voice that's still compared" with scenarios {
+  with_hymn(() => {
+    write_file("pese/soprano.txt", "| d:r:- | m:f |: s:s :| r:d |\n")
+    write_file("pese/alto.txt", "| d:r |: s:s :| r:d |\n")
+    write_file("pese/tenor.txt", "| d:r | m:f |: s:s :| r:d |\n")
+    write_file("pese/bass.txt", "| d:r | m:f |: s:s :| r:d |\n")
+    write_file(
+      "pese/hymn.txt",
+      "title: Pese\nbeats: 2\n\nTa-tou\n[STB] pe-se\n|: Vi-ʻi :|\nō mai\n",
+    )
+    expect run_command("check pese") == CommandResult {
+      exit_code: 1,
+      stdout: """
+        pese: bar 1, soprano: 3 beats where there should be 2
+        pese: bar 2 (again), alto: the repeats differ, as the tenor is at bar 3
+
+        """,
+    }
+  })
+}
+
+test "a bar is set against the same written bar, though the repeats differ" with scenarios {
+  with_hymn(() => {
+    write_file("pese/soprano.txt", "| s | d:- || s | d:-:- |\n")
+    write_file("pese/alto.txt", "| s | d:- :| s | d:- |\n")
+    write_file("pese/tenor.txt", "| s | d:- :| s | d:- |\n")
+    write_file("pese/bass.txt", "| s | d:- :| s | d:- |\n")
+    write_file("pese/hymn.txt", "title: Pese\nbeats: 3\npickup: 1\n\nTa-tou\n[ATB] Ta-tou\nō mai\n")
+    expect run_command("check pese") == CommandResult {
+      exit_code: 1,
+      stdout: """
+        pese: bar 3, soprano: the repeats differ, as the alto is at bar 1 (again)
+        pese: bar 4, soprano: 3 beats where the alto has 2
+
+        """,
+    }
+  })
+}
+
+test "check goes on past a hymn that it can't read, and exits with the worst code" with scenarios {
+  with_hymn(() => {
+    write_file("pese/soprano.txt", "| d : r | m : f |\n")
+    write_file("pese/alto.txt", "| - : r | m : f |\n")
+    write_file("pese/tenor.txt", "| d : r | m : f |\n")
+    write_file("pese/bass.txt", "| d : 0 | _m : f |\n")
+    write_file(
+      "pese/hymn.txt",
+      "title: Pese\nbeats: 2\n\n[ST] Ta-tou pe-se\n[A] ō mai ia\n[B] ō mai\n",
+    )
+    write_file("lelei/soprano.txt", "| d : r |\n")
+    write_file("lelei/alto.txt", "| d : r |\n")
+    write_file("lelei/tenor.txt", "| d : r |\n")
+    write_file("lelei/bass.txt", "| d : r |\n")
+    write_file("lelei/hymn.txt", "title: Pese\nbeats: 2\n\nTa-tou\n")
+    expect run_command("check pese leiloa lelei") == CommandResult {
+      exit_code: 2,
+      stdout: """
+        pese: bar 1, alto: there's no note for - to hold (write 0 for a rest)
+        pese: bar 2, bass: verse 1 has no syllable for _ to carry, since the voice was silent
+        lelei: everything fits
+
+        """,
+      stderr: "leiloa: hymn.txt: no such file or folder\n",
+    }
+  })
+}
+
+test "a bare page keeps each quote that touches its word, and a bar too wide for the page"
+    with scenarios {
+  with_hymn(() => {
+    write_file("pese/soprano.txt", "| d : r : m : f / | s : f : m : d |\n")
+    write_file("pese/alto.txt", "| d : r : m : f / | s : f : m : d |\n")
+    write_file("pese/tenor.txt", "| d : r : m : f / | s : f : m : d |\n")
+    write_file("pese/bass.txt", "| d : r : m : f / | s : f : m : d |\n")
+    write_file("pese/hymn.txt", "title: Pese\nbeats: 4\n\n‘‘Ia Ie-su,’ O\nfa-'-a-ta‾′ le\n")
+    expect run_command("book pese --no-punctuation --width 10") == CommandResult {
+      stdout: """
+        Pese
+        1 verse, 4 beats in a bar
+
+          1
+        S |d   :r   :m  :f / |
+        A |d   :r   :m  :f / |
+        T |d   :r   :m  :f / |
+        B |d   :r   :m  :f / |
+           ‘Ia  Ie-  su  O
+
+          2
+        S |s     :f  :m   :d  |
+        A |s     :f  :m   :d  |
+        T |s     :f  :m   :d  |
+        B |s     :f  :m   :d  |
+           fa-'-  a-  ta‾  le
+
+        """,
+    }
+  })
+}
+
+test "a long-vowel mark that stands alone is refused" with scenarios {
+  with_hymn(() => {
+    write_file("pese/soprano.txt", "| d : r : m : f |\n")
+    write_file("pese/alto.txt", "| d : r : m : f |\n")
+    write_file("pese/tenor.txt", "| d : r : m : f |\n")
+    write_file("pese/bass.txt", "| d : r : m : f |\n")
+    write_file("pese/hymn.txt", "title: Pese\nbeats: 4\n\nTa-tou ¯ pe-se\n")
+    expect run_command("sheet pese") == CommandResult {
+      exit_code: 2,
+      stderr: "pese: hymn.txt: line 4: a glottal stop or a long-vowel mark stands apart from its letter\n",
+    }
+  })
+}
+
+test "compare refuses a note that neither reader knows" with scenarios {
+  with_hymn(() => {
+    write_file("pese/soprano.txt", "| d : r | m : f |\n")
+    write_file("pese/alto.txt", "| d : r | m : x |\n")
+    write_file("pese/tenor.txt", "| d : r | m : f |\n")
+    write_file("pese/bass.txt", "| d : r | m : f |\n")
+    write_file("pese/hymn.txt", "title: Pese\nbeats: 2\n\nTa-tou pe-se\n")
+    expect run_command("compare pese")
+      == CommandResult { exit_code: 2, stderr: "pese: alto.txt: bar 2: \"x\" isn't a note\n" }
+  })
+}
