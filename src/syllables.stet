@@ -1,67 +1,12 @@
 // Splits a hyphenated line into syllables. Each keeps its hyphen and its punctuation, and nothing
 // is normalized, so a macron or a glottal stop stays however it was typed.
 import unicode
+import ./characters {
+  diacritic, ends_syllable, is_divider, is_punctuation, is_stop_or_macron, is_sung,
+}
 
 // An underscore is a syllable by itself, which carries the one before across another note.
 pub fn is_carry(syllable: Str) -> Bool { syllable.has('_') }
-
-// A vowel or a consonant. Unicode counts glottal stops as letters too, but they can't be sung
-// alone.
-pub fn is_sung(char: Char) -> Bool {
-  unicode.is_letter(char)
-    and unicode.category(char) is not :modifier_letter
-    and not is_glottal_stop(char)
-}
-
-pub fn has_loose_mark(line: Str) -> Bool {
-  unicode.words(line).any(word => could_change_words(word) or has_mark_off_letter(word.char_list()))
-}
-
-// Splitting drops the spaces, so a mark before a word's first syllable could end up on another
-// word.
-fn could_change_words(word: Str) -> Bool {
-  pieces = unicode.split_where(word.cut('_').0, ends_syllable)
-  sung_from = pieces.find_where(piece => piece.chars.any(is_sung)) else pieces.size
-  pieces[..sung_from].any(piece => piece.chars.any(is_mark)) or begins_with_combining_mark(word)
-}
-
-// A combining macron has to be on a letter. A glottal stop has to touch one, or its macron.
-fn has_mark_off_letter(chars: [Char]) -> Bool {
-  var is_on_letter = false, follows_letter = false
-  for at, char in chars {
-    if char == '\u{304}' and not is_on_letter { return true }
-    if is_combining(char) { continue }
-
-    precedes_letter = chars.get(at + 1) is some(next) and is_sung(next)
-    if is_glottal_stop(char) and not follows_letter and not precedes_letter { return true }
-    follows_letter = is_sung(char) or (is_on_letter and char is '¯' | 'ˉ')
-    is_on_letter = is_sung(char)
-  }
-
-  false
-}
-
-// Unlike a single quote, these can't be closing a quotation.
-fn is_glottal_stop(char: Char) -> Bool { char is 'ʻ' | 'ʼ' | 'ꞌ' | 'Ꞌ' | '`' }
-
-// Whether this could stand for a glottal stop or a long vowel. People type quotes for the first.
-fn is_mark(char: Char) -> Bool {
-  is_single_quote(char)
-    or unicode.category(char) is :modifier_letter | :modifier_symbol | :nonspacing_mark
-}
-
-// The overline counts too, though it's typed for a long vowel.
-fn is_single_quote(char: Char) -> Bool { char is '\'' | '‘' | '’' | '‛' | '′' | '‾' }
-
-fn begins_with_combining_mark(word: Str) -> Bool {
-  word.chars.first() is some(char) and is_combining(char)
-}
-
-fn is_combining(char: Char) -> Bool { unicode.category(char) is :nonspacing_mark }
-
-fn ends_syllable(char: Char) -> Bool {
-  char.is_space() or char is '_' | '-' | '\u{2010}'..='\u{2014}'
-}
 
 // Says of each character whether a new syllable begins there, after the first. What has nothing to
 // sing stays with the syllable before, so that it doesn't take a note.
@@ -153,20 +98,16 @@ pub fn bare(syllable: Str) -> Text {
   for at, char in chars {
     invariant kept.char_list() == what_stays(chars, at)
 
-    if not is_punctuation(char) or could_be_glottal_stop(chars, at) { kept.push_char(char) }
+    if not is_punctuation(char) or is_quote_in_word(chars, at) { kept.push_char(char) }
   }
 
   kept
 }
 
-// What divides syllables doesn't count.
-fn is_punctuation(char: Char) -> Bool {
-  not ends_syllable(char) and unicode.category(char).label.starts_with("P")
-}
-
-// A single quote is only sure to be a quotation mark if punctuation parts it from its word.
-fn could_be_glottal_stop(chars: [Char], at: Int) -> Bool {
-  is_single_quote(chars[at])
+// A single quote may be a glottal stop or a long vowel. It's only sure to be a quotation mark if
+// punctuation parts it from its word.
+fn is_quote_in_word(chars: [Char], at: Int) -> Bool {
+  diacritic(chars[at]) == :single_quote
     and [at - 1, at + 1].any(beside => chars.get(beside) is some(char) and not is_punctuation(char))
 }
 
@@ -198,7 +139,7 @@ pub proof fn spelling_stays(chars: [Char], at: Int) {
 spec fn is_spelling(chars: [Char], at: Int) -> Bool {
   char = chars.get(at) else return false
   is_letter_or_macron(char)
-    or (is_spelling_mark(char)
+    or (is_stop_or_macron(char)
       and ((chars.get(at - 1) is some(before) and is_letter_or_macron(before))
         or (chars.get(at + 1) is some(after) and is_letter_or_macron(after))))
 }
@@ -244,8 +185,8 @@ spec fn leads_to_letter(chars: [Char], at: Int) -> Bool {
 
 spec fn belong_together(before: Char, after: Char) -> Bool {
   opaque
-  (unicode.is_letter(before) and is_spelling_mark(after))
-    or (is_spelling_mark(before) and unicode.is_letter(after))
+  (unicode.is_letter(before) and is_stop_or_macron(after))
+    or (is_stop_or_macron(before) and unicode.is_letter(after))
 }
 
 proof fn no_space_begins(chars: [Char], at: Int) {
@@ -263,15 +204,5 @@ proof fn no_divider_belongs(chars: [Char]) {
   }
 }
 
-// What people type for a glottal stop, and for a long vowel.
-spec fn is_spelling_mark(char: Char) -> Bool {
-  char is 'ʻ' | 'ʼ' | 'ꞌ' | 'Ꞌ' | '`' | '\'' | '‘' | '’' | '‛' | '′'
-    or char is '\u{304}' | '¯' | 'ˉ' | '^' | '‾'
-}
-
 spec fn has_sound(chars: [Char]) -> Bool { chars.any(char => char == '_' or is_sung(char)) }
 spec fn is_silent(char: Char) -> Bool { not is_sung(char) and not is_divider(char) }
-
-spec fn is_divider(char: Char) -> Bool {
-  char.is_space() or char is '_' | '-' | '‐' | '‑' | '‒' | '–' | '—'
-}

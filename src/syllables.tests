@@ -21,11 +21,6 @@ test "every way to type a glottal stop or a long vowel is kept" {
     == ["{stop}{vowel}", "fa-", "{stop}{vowel}", "i", "{stop}u-", "a{stop}"]
 }
 
-test "any letter is sung but a glottal stop or a modifier letter" {
-  expect "aeiouāēīōūĀĒĪŌŪâfglmnpstvhkrFGL".chars.all(is_sung)
-  expect not "ʻʼꞌꞋˉ'‘’`\u{304}¯1,.!_- ".chars.any(is_sung)
-}
-
 fn bare_line(line: Str) -> Text { split(line).map(syllable => bare(syllable)).join(" ") }
 
 test "a bare syllable has no punctuation, wherever that stood" {

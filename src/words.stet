@@ -1,6 +1,8 @@
 // Reads hymn.txt, which has a heading, and then the verses and any chorus, with blank lines between
 // them.
 import unicode
+import ./characters { is_sung }
+import ./diacritics { has_loose_diacritic }
 import ./music { Signs, Voice }
 import ./repeats
 import ./syllables
@@ -174,7 +176,7 @@ const sign_chars = ascii_set("|[]")
 fn read_line(line: TypedLine) -> Line {
   (voices, text) = cut_voices(unicode.trim(line.text.trim_prefix("|:").trim_suffix(":|")))
     else fail line.mistake("expected some of S, A, T and B in the brackets, as in [TB]")
-  (before_letter, _) = unicode.split_prefix_where(text, char => not syllables.is_sung(char))
+  (before_letter, _) = unicode.split_prefix_where(text, char => not is_sung(char))
   if before_letter.chars.any(unicode.is_digit) {
     fail line.mistake("leave out the number, as verses are numbered for you")
   }
@@ -183,11 +185,11 @@ fn read_line(line: TypedLine) -> Line {
     fail line.mistake("signs go at the ends of a line, as in |: [TB] words :|")
   }
 
-  if not text.cut('_').0.chars.any(syllables.is_sung) {
+  if not text.cut('_').0.chars.any(is_sung) {
     fail line.mistake("a line has to begin with a syllable")
   }
 
-  if syllables.has_loose_mark(text) {
+  if has_loose_diacritic(text) {
     fail line.mistake("a glottal stop or a long-vowel mark stands apart from its letter")
   }
 
