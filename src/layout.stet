@@ -4,7 +4,7 @@ import ./columns { Cell }
 import ./fitting { Placed }
 import ./hymn { Hymn, Misfit }
 import ./music { Mark, Voice }
-import ./syllables
+import ./punctuation
 import ./underlay { Underlay }
 import ./words { Heading }
 
@@ -129,7 +129,7 @@ fn draw_word(item: Placed, wording: Wording) -> Text {
   syllable = item.syllable else return if item.mark.sound is :note(_) { " ?" } else { " " }
   match wording {
     :as_typed => " {syllable}"
-    :bare => " {syllables.bare(syllable)}"
+    :bare => " {punctuation.bare(syllable)}"
   }
 }
 

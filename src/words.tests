@@ -1,3 +1,5 @@
+import ./punctuation
+
 const heading = "title: Pese\nbeats: 4\n\n"
 const loose_mark = "line 4: a glottal stop or a long-vowel mark stands apart from its letter"
 
@@ -183,7 +185,7 @@ test "tali is still a word to sing" {
 // Each syllable as it's printed with its punctuation and without, or the reason for refusing them.
 fn outcome(line: Str) -> Text {
   words = read_words(heading + line) catch e { return e.message }
-  words.verses[0].lines[0].syllables.map(text => "{text} {syllables.bare(text)}").join(" ")
+  words.verses[0].lines[0].syllables.map(text => "{text} {punctuation.bare(text)}").join(" ")
 }
 
 test "no rule tells one kind of single quote from another" {
