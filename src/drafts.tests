@@ -167,6 +167,9 @@ pub fn Draft.score(self, voice: Voice) -> Score {
   Score { notation, bars, turns, events }
 }
 
+// Each voice's file, from the soprano down.
+pub fn Draft.tune(self) -> List<Text> { Voice.all.map(voice => @score(voice).notation) }
+
 // Takes out the bar line after this bar, if there's one with no repeat sign or ending.
 pub fn join_bars(edit bars: List<PlannedBar>, edit turns: List<Turn>, at: Int) {
   if bars[at].closing != "" or bars.get(at + 1)?.opening is not some("| " | "|| ") { return }

@@ -11,3 +11,9 @@ pub fn parts_of(notations: [Str]) -> List<Part> {
 
   parts
 }
+
+// The text of a hymn.txt that has these verses.
+pub fn hymn_txt(verses: Str, beats: Int = 2, pickup: Int = 0) -> Text {
+  pickup_line = if pickup > 0 { "pickup: {pickup}\n" } else { "" }
+  "title: Pese\nbeats: {beats}\n{pickup_line}\n{verses}"
+}

@@ -2,26 +2,92 @@
 import server/scenarios { CommandResult, run_command, write_file }
 import ./drafts { Draft }
 import ./findings
+import ./helpers { hymn_txt }
 import ./music { Voice }
 import ./old_reader
 
-fn with_hymn(scene: fn()) {
-  scenarios.run(
-    main,
-    autostart: false,
-    files: [
-      ("pese/hymn.txt", "title: Pese\nbeats: 2\n\nA-lo-fa\n\nʻIa mā-lō"),
-      ("pese/soprano.txt", "d : r | m : -"),
-      ("pese/alto.txt", "s1 : l1._t1 | d : -"),
-      ("pese/tenor.txt", "0 : s.s | s : -"),
-      ("pese/bass.txt", "0 : 0 | d.d : d"),
-    ],
-    scene,
-  )
+// Runs the scene with this hymn in the folder `pese`. The tune has each voice's notation, from the
+// soprano down, and `words` is the whole of hymn.txt.
+fn with_hymn(tune: [Text], words: Str, scene: fn()) {
+  scenarios.run(main, autostart: false, () => {
+    write_hymn("pese", tune, words)
+    scene()
+  })
 }
 
+fn write_hymn(folder: Str, tune: [Text], words: Str) {
+  write_file("{folder}/hymn.txt", words)
+  for row, voice in Voice.all { write_file("{folder}/{voice.name}.txt", tune[row]) }
+}
+
+type Tune = List<Text>
+
+fn unison(notation: Str) -> Tune { Voice.all.map(_ => "{notation}") }
+
+// Each voice has three notes to sing, and the tenor and the bass come in late.
+const late_entries: Tune = [
+  "d : r | m : -",
+  "s1 : l1._t1 | d : -",
+  "0 : s.s | s : -",
+  "0 : 0 | d.d : d",
+]
+
+// These fit late_entries.
+const two_verses = hymn_txt("A-lo-fa\n\nʻIa mā-lō")
+
+// One voice's notation, whose first section ends inside a bar, and words that fit it.
+const two_sections = "| s | d : r : m | d : - / || s | m : r : r | d : - / ||\n"
+const two_lines = hymn_txt("Le A-tu-a e\nʻIa vi-i-a ʻoe\n", beats: 3, pickup: 1)
+
+// The lower voices come in late in the chorus.
+const verse_and_chorus: Tune = [
+  "| d : r | m : f | s._f : m / |\n| s : s | l : s / | f : r | m : d / ||\n",
+  "| s1 : t1 | d : d | t1 : d / |\n| m : m | f : m / | r : t1 | d : s1 / ||\n",
+  "| m : s | s : l | s : s / |\n| 0 : 0 | f : s / | l : s | s : m / ||\n",
+  "| d : s1 | d : f1 | s1 : d / |\n| 0 : 0 | f1 : d / | f1 : s1 | s1 : d1 / ||\n",
+]
+
+// These fit verse_and_chorus.
+const three_verses_and_chorus = """
+  title: Pese
+  key: G
+  beats: 2
+
+  Ta-tou pe-pe-se nei
+
+  Tali:
+  [SA] ʻIa vi-i-a
+  [TB] Vi-ʻi
+  A-le-lu-ia
+
+  Le A-tu-a_ e
+
+  Fa-ʻa-fe-tai ta\u{304}-tou
+
+  """
+
+const two_phrases: Tune = [
+  "| d : r / | m : d / |\n",
+  "| s1 : t1 / | d : s1 / |\n",
+  "| m : s / | s : m / |\n",
+  "| d : s1 / | d : d1 / |\n",
+]
+
+// Under two_phrases, the bass has a syllable too many in the chorus, and the tenor one too few in
+// verse 2.
+const verses_with_slips =
+  hymn_txt("Ta-tou\n\n[SAB] Ō mai\n[T] Ō\n\nCHORUS:\n[SAT] Vi-ʻi\n[B] Vi-i-a\n")
+
+// A phrase of four notes, and one of five.
+const four_bars: Tune = [
+  "| d : r | m : f / | s . f : m | r : d / |\n",
+  "| s1 : t1 | d : d / | t1 . t1 : d | t1 : s1 / |\n",
+  "| m : s | s : l / | s . s : s | f : m / |\n",
+  "| d : s1 | d : f1 / | s1 . s1 : d | s1 : d1 / |\n",
+]
+
 test "compare says that the readers agree, or where they don't" with scenarios {
-  with_hymn(() => {
+  with_hymn(late_entries, two_verses, () => {
     expect run_command("compare pese")
       == CommandResult { stdout: "pese: both readers find the same notes\n" }
 
@@ -34,7 +100,7 @@ test "compare says that the readers agree, or where they don't" with scenarios {
 }
 
 test "notation that both readers refuse isn't called agreement" with scenarios {
-  with_hymn(() => {
+  with_hymn(late_entries, two_verses, () => {
     write_file("pese/alto.txt", "d | \u{1b}[0m")
     expect run_command("compare pese") == CommandResult {
       exit_code: 2,
@@ -44,7 +110,7 @@ test "notation that both readers refuse isn't called agreement" with scenarios {
 }
 
 test "a missing hymn doesn't stop the others" with scenarios {
-  with_hymn(() => {
+  with_hymn(late_entries, two_verses, () => {
     expect run_command("compare lost pese") == CommandResult {
       exit_code: 2,
       stdout: "pese: both readers find the same notes\n",
@@ -54,7 +120,7 @@ test "a missing hymn doesn't stop the others" with scenarios {
 }
 
 test "check names a bar whose beats don't fit" with scenarios {
-  with_hymn(() => {
+  with_hymn(late_entries, two_verses, () => {
     expect run_command("check pese/") == CommandResult { stdout: "pese/: everything fits\n" }
     write_file("pese/bass.txt", "0 | d.d : d")
     expect run_command("check pese") == CommandResult {
@@ -65,7 +131,7 @@ test "check names a bar whose beats don't fit" with scenarios {
 }
 
 test "check names the file that it can't read" with scenarios {
-  with_hymn(() => {
+  with_hymn(late_entries, two_verses, () => {
     write_file("pese/bass.txt", "0 : 0 |: d.d : d")
     expect run_command("check pese") == CommandResult {
       exit_code: 2,
@@ -80,7 +146,7 @@ test "check names the file that it can't read" with scenarios {
 }
 
 test "check names a bar whose words don't fit" with scenarios {
-  with_hymn(() => {
+  with_hymn(late_entries, two_verses, () => {
     write_file("pese/tenor.txt", "0 : s | s : -")
     expect run_command("check pese") == CommandResult {
       exit_code: 1,
@@ -94,7 +160,7 @@ test "check names a bar whose words don't fit" with scenarios {
 }
 
 test "a sheet lines up voices that enter one after another" with scenarios {
-  with_hymn(() => {
+  with_hymn(late_entries, two_verses, () => {
     second = """
       Pese
       Verse 2, 2 beats in a bar
@@ -119,7 +185,7 @@ test "a sheet lines up voices that enter one after another" with scenarios {
 }
 
 test "a sheet shows what doesn't fit, and the voices meet again at the next bar" with scenarios {
-  with_hymn(() => {
+  with_hymn(late_entries, two_verses, () => {
     write_file("pese/soprano.txt", "d | m : -")
     write_file("pese/alto.txt", "d : r | m : f")
     expect run_command("sheet pese --verse 1") == CommandResult {
@@ -149,12 +215,7 @@ test "a sheet shows what doesn't fit, and the voices meet again at the next bar"
 
 test "check, sheet and book name the same things, and exit alike" (draft: Draft) with scenarios {
   typed = draft.words() else return
-  with_hymn(() => {
-    write_file("pese/hymn.txt", typed)
-    for voice in Voice.all {
-      write_file("pese/{voice.name}.txt", draft.score(voice).notation)
-    }
-
+  with_hymn(draft.tune(), typed, () => {
     var by_verse = List<List<Text>>()
     for verse in 1..=drafts.verse_count {
       sheet = run_command("sheet pese --verse {verse}")
@@ -186,8 +247,7 @@ test "check, sheet and book name the same things, and exit alike" (draft: Draft)
 }
 
 test "sheet exits with 1 if any verse that it prints doesn't fit" with scenarios {
-  with_hymn(() => {
-    write_file("pese/hymn.txt", "title: Pese\nbeats: 2\n\nA-lo\n\nʻIa mā-lō")
+  with_hymn(late_entries, hymn_txt("A-lo\n\nʻIa mā-lō"), () => {
     expect run_command("sheet pese").exit_code == 1
     expect run_command("sheet pese --verse 2").exit_code == 0
   })
@@ -200,7 +260,7 @@ test "check, sheet and book refuse the same hymns, and print no part of them" wi
     ("bass.txt", "d.r.m", "bar 1: \"d.r.m\" doesn't divide a beat into halves, thirds or quarters"),
     ("hymn.txt", "title: Pese\n\nA-lo-fa", "the heading has no beats"),
   )
-  with_hymn(() => {
+  with_hymn(late_entries, two_verses, () => {
     write_file("pese/{file}", text)
     refusal = CommandResult { exit_code: 2, stderr: "pese: {file}: {reason}\n" }
     expect run_command("check pese") == refusal
@@ -215,9 +275,8 @@ test "each long vowel and glottal stop is printed as it was typed" with scenario
   stop = each("ʻ", "ʼ", "'", "‘", "’", "`")
   vowels = each("āēīōū", "ĀĒĪŌŪ", "âêîôû", "a\u{304}e\u{304}i\u{304}o\u{304}u\u{304}")
   word = "{stop}{vowels}{stop}"
-  with_hymn(() => {
-    lines = "{word}\n|: [SATB] {word}-{word} :|"
-    write_file("pese/hymn.txt", "title: {word}\nbeats: 2\n\n{lines}")
+  lines = "{word}\n|: [SATB] {word}-{word} :|"
+  with_hymn(late_entries, "title: {word}\nbeats: 2\n\n{lines}", () => {
     page = run_command("sheet pese").stdout.lines().map(line => line.words().list().join(" "))
     expect page[0] == word
     for row in [5, 7, 9, 11] { expect page[row] == "{word} {word}- {word}" }
@@ -226,7 +285,7 @@ test "each long vowel and glottal stop is printed as it was typed" with scenario
 }
 
 test "compare gives Python each voice's own notation" with scenarios {
-  with_hymn(() => {
+  with_hymn(late_entries, two_verses, () => {
     write_file("pese/bass.txt", "d /")
     expect run_command("compare pese").exit_code == 0
     expect old_reader.OldReader.read.calls.map(call => call.args.notation)
@@ -235,7 +294,7 @@ test "compare gives Python each voice's own notation" with scenarios {
 }
 
 test "--width sets where the page breaks" with scenarios {
-  with_hymn(() => {
+  with_hymn(late_entries, two_verses, () => {
     expect run_command("sheet pese --verse 2 --width 32").stdout.count("S |") == 1
     expect run_command("sheet pese --verse 2 --width 31").stdout.count("S |") == 2
     expect run_command("sheet pese --width 0").exit_code == 2
@@ -252,7 +311,7 @@ test "a bar line that's missing at the end of a line is asked about" with scenar
       "\"f._m s._f\" doesn't divide a beat into halves, thirds or quarters",
     ),
   )
-  with_hymn(() => {
+  with_hymn(late_entries, two_verses, () => {
     write_file("pese/{file}", text)
     stderr = "pese: {file}: bar 2: {reason} (is a bar line missing?)\n"
     for command in ["check", "sheet", "book", "compare"] {
@@ -261,19 +320,8 @@ test "a bar line that's missing at the end of a line is asked about" with scenar
   })
 }
 
-const in_sections = "| s | d : r : m | d : - / || s | m : r : r | d : - / ||\n"
-
-// Every voice has a tune whose first section ends inside a bar.
-fn with_sections(scene: fn()) {
-  with_hymn(() => {
-    write_file("pese/hymn.txt", "title: Pese\nbeats: 3\npickup: 1\n\nLe A-tu-a e\nʻIa vi-i-a ʻoe\n")
-    for voice in Voice.all { write_file("pese/{voice.name}.txt", in_sections) }
-    scene()
-  })
-}
-
 test "a double bar may divide a bar, and both readers agree on it" with scenarios {
-  with_sections(() => {
+  with_hymn(unison(two_sections), two_lines, () => {
     expect run_command("check pese") == CommandResult { stdout: "pese: everything fits\n" }
     expect run_command("compare pese")
       == CommandResult { stdout: "pese: both readers find the same notes\n" }
@@ -281,9 +329,9 @@ test "a double bar may divide a bar, and both readers agree on it" with scenario
 }
 
 test "a voice without the double bar is named" with scenarios {
-  with_sections(() => {
-    write_file("pese/alto.txt", in_sections.replace("|| s", "|\n| s"))
-    write_file("pese/tenor.txt", in_sections.replace("|| s", "||\n| s"))
+  with_hymn(unison(two_sections), two_lines, () => {
+    write_file("pese/alto.txt", two_sections.replace("|| s", "|\n| s"))
+    write_file("pese/tenor.txt", two_sections.replace("|| s", "||\n| s"))
     expect run_command("check pese") == CommandResult {
       exit_code: 1,
       stdout: """
@@ -296,8 +344,8 @@ test "a voice without the double bar is named" with scenarios {
 }
 
 test "both halves are named if a double bar's don't make a full bar" with scenarios {
-  with_sections(() => {
-    write_file("pese/bass.txt", in_sections.replace("|| s", "|| s : -"))
+  with_hymn(unison(two_sections), two_lines, () => {
+    write_file("pese/bass.txt", two_sections.replace("|| s", "|| s : -"))
     expect run_command("check pese") == CommandResult {
       exit_code: 1,
       stdout: """
@@ -310,10 +358,13 @@ test "both halves are named if a double bar's don't make a full bar" with scenar
 }
 
 test "a sheet shows each breath, and numbers both halves of a divided bar" with scenarios {
-  with_sections(() => {
-    write_file("pese/alto.txt", "| m | s1 : t1 : d | s1 : - / || m | d : t1 : t1 | s1 : - / ||\n")
-    write_file("pese/tenor.txt", "| s | m : f : s | m : - / || s | s : f : f | m : - / ||\n")
-    write_file("pese/bass.txt", "| d | d : s1 : s1 | d1 : - / || d | d : s1 : s1 | d1 : - / ||\n")
+  tune: Tune = [
+    two_sections,
+    "| m | s1 : t1 : d | s1 : - / || m | d : t1 : t1 | s1 : - / ||\n",
+    "| s | m : f : s | m : - / || s | s : f : f | m : - / ||\n",
+    "| d | d : s1 : s1 | d1 : - / || d | d : s1 : s1 | d1 : - / ||\n",
+  ]
+  with_hymn(tune, two_lines, () => {
     expect run_command("sheet pese") == CommandResult {
       stdout: """
         Pese
@@ -335,12 +386,13 @@ test "a sheet shows each breath, and numbers both halves of a divided bar" with 
 }
 
 test "a breath waits for its note's last bare dash, but a rest has none" with scenarios {
-  with_hymn(() => {
-    write_file("pese/hymn.txt", "title: Pese\nbeats: 2\n\n[SAT] Ta-tou\n[SAT] ō mai\n[B] Ō mai\n")
-    write_file("pese/soprano.txt", "| d : r / | m : d |\n")
-    write_file("pese/alto.txt", "| s1 : t1._s1 / | d : s1 |\n")
-    write_file("pese/tenor.txt", "| m : s /.0 | s : m |\n")
-    write_file("pese/bass.txt", "| 0 : 0 / | d : d1 |\n")
+  tune: Tune = [
+    "| d : r / | m : d |\n",
+    "| s1 : t1._s1 / | d : s1 |\n",
+    "| m : s /.0 | s : m |\n",
+    "| 0 : 0 / | d : d1 |\n",
+  ]
+  with_hymn(tune, hymn_txt("[SAT] Ta-tou\n[SAT] ō mai\n[B] Ō mai\n"), () => {
     expect run_command("sheet pese") == CommandResult {
       stdout: """
         Pese
@@ -361,51 +413,8 @@ test "a breath waits for its note's last bare dash, but a rest has none" with sc
   })
 }
 
-// Three verses and a chorus, in which the lower voices come in late.
-fn with_chorus(scene: fn()) {
-  with_hymn(() => {
-    write_file(
-      "pese/soprano.txt",
-      "| d : r | m : f | s._f : m / |\n| s : s | l : s / | f : r | m : d / ||\n",
-    )
-    write_file(
-      "pese/alto.txt",
-      "| s1 : t1 | d : d | t1 : d / |\n| m : m | f : m / | r : t1 | d : s1 / ||\n",
-    )
-    write_file(
-      "pese/tenor.txt",
-      "| m : s | s : l | s : s / |\n| 0 : 0 | f : s / | l : s | s : m / ||\n",
-    )
-    write_file(
-      "pese/bass.txt",
-      "| d : s1 | d : f1 | s1 : d / |\n| 0 : 0 | f1 : d / | f1 : s1 | s1 : d1 / ||\n",
-    )
-    write_file(
-      "pese/hymn.txt",
-      """
-        title: Pese
-        key: G
-        beats: 2
-
-        Ta-tou pe-pe-se nei
-
-        Tali:
-        [SA] ʻIa vi-i-a
-        [TB] Vi-ʻi
-        A-le-lu-ia
-
-        Le A-tu-a_ e
-
-        Fa-ʻa-fe-tai ta\u{304}-tou
-
-        """,
-    )
-    scene()
-  })
-}
-
 test "a verse's sheet has the chorus after its own words" with scenarios {
-  with_chorus(() => {
+  with_hymn(verse_and_chorus, three_verses_and_chorus, () => {
     expect run_command("sheet pese --verse 2") == CommandResult {
       stdout: """
         Pese
@@ -440,8 +449,7 @@ test "a chorus that's out of place is refused, with its line" with scenarios {
       "line 11: a hymn can have only one chorus",
     ),
   )
-  with_hymn(() => {
-    write_file("pese/hymn.txt", "title: Pese\nbeats: 2\n\n{typed}")
+  with_hymn(late_entries, hymn_txt(typed), () => {
     for command in ["check", "sheet", "book"] {
       expect run_command("{command} pese")
         == CommandResult { exit_code: 2, stderr: "pese: hymn.txt: {reason}\n" }
@@ -462,12 +470,7 @@ test "a chorus typed once gives the same sheets as one typed in every verse" (
   verses: List<Text> = [opening, first, "ʻo"]
   var blocks = copy verses
   blocks.insert(Int(place) % 4, "Tali:\n{chorus}")
-  with_hymn(() => {
-    for voice in Voice.all {
-      write_file("pese/{voice.name}.txt", draft.score(voice).notation)
-    }
-
-    write_file("pese/hymn.txt", "{heading}\n\n{blocks.join("\n\n")}")
+  with_hymn(draft.tune(), "{heading}\n\n{blocks.join("\n\n")}", () => {
     typed_once = run_command("sheet pese")
     expect typed_once.exit_code != 2
 
@@ -491,21 +494,8 @@ fn cut_outside_repeat(verse: Str, choice: Int) -> (Text, Text) {
   (lines[..at].join("\n"), lines[at..].join("\n"))
 }
 
-// The bass has a syllable too many in the chorus, and the tenor one too few in verse 2.
-fn with_slips(scene: fn()) {
-  with_hymn(() => {
-    write_file("pese/soprano.txt", "| d : r / | m : d / |\n")
-    write_file("pese/alto.txt", "| s1 : t1 / | d : s1 / |\n")
-    write_file("pese/tenor.txt", "| m : s / | s : m / |\n")
-    write_file("pese/bass.txt", "| d : s1 / | d : d1 / |\n")
-    verses = "Ta-tou\n\n[SAB] Ō mai\n[T] Ō\n\nCHORUS:\n[SAT] Vi-ʻi\n[B] Vi-i-a\n"
-    write_file("pese/hymn.txt", "title: Pese\nbeats: 2\n\n{verses}")
-    scene()
-  })
-}
-
 test "check lists a slip in the chorus once, and a sheet names its own verse" with scenarios {
-  with_slips(() => {
+  with_hymn(two_phrases, verses_with_slips, () => {
     expect run_command("check pese") == CommandResult {
       exit_code: 1,
       stdout: """
@@ -521,7 +511,7 @@ test "check lists a slip in the chorus once, and a sheet names its own verse" wi
 }
 
 test "the book stacks the verses, and prints the chorus once for each group" with scenarios {
-  with_chorus(() => {
+  with_hymn(verse_and_chorus, three_verses_and_chorus, () => {
     expect run_command("book pese --width 44") == CommandResult {
       stdout: """
         Pese
@@ -550,13 +540,14 @@ test "the book stacks the verses, and prints the chorus once for each group" wit
 }
 
 test "in the book, a voice with no words doesn't read another's" with scenarios {
-  with_hymn(() => {
-    write_file("pese/soprano.txt", "| d : r | m : - / |\n")
-    write_file("pese/alto.txt", "| s1 : - . t1 | d : - / |\n")
-    write_file("pese/tenor.txt", "| 0 : 0 | 0 : 0 / |\n")
-    write_file("pese/bass.txt", "| d : s1 | d1 : - / |\n")
-    verses = "[SAB] Ō mai ia\n\n[SA] Lē A-lo\n[B] Ō mai ia\n"
-    write_file("pese/hymn.txt", "title: Pese\nbeats: 2\n\n{verses}")
+  tune: Tune = [
+    "| d : r | m : - / |\n",
+    "| s1 : - . t1 | d : - / |\n",
+    "| 0 : 0 | 0 : 0 / |\n",
+    "| d : s1 | d1 : - / |\n",
+  ]
+  verses = "[SAB] Ō mai ia\n\n[SA] Lē A-lo\n[B] Ō mai ia\n"
+  with_hymn(tune, hymn_txt(verses), () => {
     expect run_command("book pese") == CommandResult {
       stdout: """
         Pese
@@ -580,7 +571,7 @@ test "in the book, a voice with no words doesn't read another's" with scenarios 
 }
 
 test "the book shows what doesn't fit in any verse" with scenarios {
-  with_slips(() => {
+  with_hymn(two_phrases, verses_with_slips, () => {
     expect run_command("book pese") == CommandResult {
       exit_code: 1,
       stdout: """
@@ -608,13 +599,8 @@ test "the book shows what doesn't fit in any verse" with scenarios {
 }
 
 test "the book's margin widens for a tenth verse" with scenarios {
-  with_hymn(() => {
-    for voice in Voice.all {
-      write_file("pese/{voice.name}.txt", "| d : r / |: m : d / :|\n")
-    }
-
-    verses = "Ta-tou,Ō mai,Le-lei,Ie-sū,Tu-pu,Ta-mā,A-lo,ʻOe lo,Pe-se,O-la\n".replace(",", "\n\n")
-    write_file("pese/hymn.txt", "title: Pese\nbeats: 2\n\ntali:\nVi-ʻi :|\n\n{verses}")
+  verses = "Ta-tou,Ō mai,Le-lei,Ie-sū,Tu-pu,Ta-mā,A-lo,ʻOe lo,Pe-se,O-la\n".replace(",", "\n\n")
+  with_hymn(unison("| d : r / |: m : d / :|\n"), hymn_txt("tali:\nVi-ʻi :|\n\n{verses}"), () => {
     expect run_command("book pese --width 26") == CommandResult {
       stdout: """
         Pese
@@ -653,12 +639,7 @@ test "the book's margin widens for a tenth verse" with scenarios {
 
 test "the book of one verse has no numbers, and voices that rest share an empty row"
     with scenarios {
-  with_hymn(() => {
-    for voice in Voice.all {
-      write_file("pese/{voice.name}.txt", if voice is :soprano | :alto { "d : r" } else { "0 : 0" })
-    }
-
-    write_file("pese/hymn.txt", "title: Pese\nbeats: 2\n\n[SA] Ō mai")
+  with_hymn(["d : r", "d : r", "0 : 0", "0 : 0"], hymn_txt("[SA] Ō mai"), () => {
     expect run_command("book pese") == CommandResult {
       stdout: """
         Pese
@@ -677,22 +658,9 @@ test "the book of one verse has no numbers, and voices that rest share an empty 
   })
 }
 
-fn with_four_bars(scene: fn()) {
-  with_hymn(() => {
-    write_file("pese/soprano.txt", "| d : r | m : f / | s . f : m | r : d / |\n")
-    write_file("pese/alto.txt", "| s1 : t1 | d : d / | t1 . t1 : d | t1 : s1 / |\n")
-    write_file("pese/tenor.txt", "| m : s | s : l / | s . s : s | f : m / |\n")
-    write_file("pese/bass.txt", "| d : s1 | d : f1 / | s1 . s1 : d | s1 : d1 / |\n")
-    scene()
-  })
-}
-
 test "--no-punctuation prints a sheet's words bare, and its title as typed" with scenarios {
-  with_four_bars(() => {
-    write_file(
-      "pese/hymn.txt",
-      "title: “Ō mai, ia!”\nkey: G\nbeats: 2\n\n“Ō mai, ia: ʻOe?”\n(A-le-lu_, ia!)\n",
-    )
+  words = "title: “Ō mai, ia!”\nkey: G\nbeats: 2\n\n“Ō mai, ia: ʻOe?”\n(A-le-lu_, ia!)\n"
+  with_hymn(four_bars, words, () => {
     expect run_command("sheet pese --no-punctuation") == CommandResult {
       stdout: """
         “Ō mai, ia!”
@@ -714,11 +682,8 @@ test "--no-punctuation prints a sheet's words bare, and its title as typed" with
 }
 
 test "rows that differ only in punctuation are printed once when they're bare" with scenarios {
-  with_four_bars(() => {
-    write_file(
-      "pese/hymn.txt",
-      "title: Pese\nbeats: 2\n\nTa-tou, pe-se;\n\nTali:\n[SA] A-le-lu-i-a!\n[TB] A-le-lu-i-a.\n\nLe A-lo… e,\n",
-    )
+  words = hymn_txt("Ta-tou, pe-se;\n\nTali:\n[SA] A-le-lu-i-a!\n[TB] A-le-lu-i-a.\n\nLe A-lo… e,\n")
+  with_hymn(four_bars, words, () => {
     expect run_command("book pese --no-punctuation") == CommandResult {
       stdout: """
         Pese
@@ -756,8 +721,7 @@ test "rows that differ only in punctuation are printed once when they're bare" w
 }
 
 test "a system has as many bars as fit with bare words" with scenarios {
-  with_four_bars(() => {
-    write_file("pese/hymn.txt", "title: Pese\nbeats: 2\n\n\"Ta-tou,\" pe-se;\n\"A-le-lu-i-a!\"\n")
+  with_hymn(four_bars, hymn_txt("\"Ta-tou,\" pe-se;\n\"A-le-lu-i-a!\"\n"), () => {
     expect run_command("book pese --width 40 --no-punctuation") == CommandResult {
       stdout: """
         Pese
@@ -784,11 +748,7 @@ test "a system has as many bars as fit with bare words" with scenarios {
 
 test "bare words keep the ? of a missing syllable, and findings quote them as typed"
     with scenarios {
-  with_slips(() => {
-    write_file(
-      "pese/hymn.txt",
-      "title: Pese\nbeats: 2\n\n[SAB] Ō mai?\n[T] Ō?\n[SAT] Vi-ʻi!\n[B] Vi-i-a!”\n",
-    )
+  with_hymn(two_phrases, hymn_txt("[SAB] Ō mai?\n[T] Ō?\n[SAT] Vi-ʻi!\n[B] Vi-i-a!”\n"), () => {
     expect run_command("book pese --no-punctuation") == CommandResult {
       exit_code: 1,
       stdout: """
@@ -813,8 +773,7 @@ test "bare words keep the ? of a missing syllable, and findings quote them as ty
 }
 
 test "punctuation that stands alone goes too, but a dash between syllables stays" with scenarios {
-  with_slips(() => {
-    write_file("pese/hymn.txt", "title: Pese\nbeats: 2\n\n… Ie–sū ;\n¡E, (lo)*\n")
+  with_hymn(two_phrases, hymn_txt("… Ie–sū ;\n¡E, (lo)*\n"), () => {
     expect run_command("sheet pese --no-punctuation --verse 1") == CommandResult {
       stdout: """
         Pese
@@ -836,7 +795,7 @@ test "punctuation that stands alone goes too, but a dash between syllables stays
 }
 
 test "check and compare don't take --no-punctuation" with scenarios {
-  with_four_bars(() => {
+  with_hymn(late_entries, two_verses, () => {
     refusal = run_command("{each("check", "compare")} pese --no-punctuation")
     expect refusal.exit_code == 2 and refusal.stdout == ""
     expect refusal.stderr.contains("no-punctuation")
@@ -849,27 +808,17 @@ test "--no-punctuation leaves each long vowel and glottal stop as it was typed" 
 
   // Only a single quote may stand between hyphens.
   divided = if stop is "ʻ" | "ʼ" | "`" { "fa{stop}-" } else { "fa-{stop}-" }
-  with_four_bars(() => {
-    typed = "“{stop}Ō, fa{stop}a-lo\u{304} e!”\n({stop}ia) {divided}a, lē{stop} e."
-    write_file("pese/hymn.txt", "title: Pese\nbeats: 2\n\n{typed}")
+  typed = "“{stop}Ō, fa{stop}a-lo\u{304} e!”\n({stop}ia) {divided}a, lē{stop} e."
+  with_hymn(four_bars, hymn_txt(typed), () => {
     page = run_command("{command} pese --no-punctuation").stdout
     expect page.lines().last()?.words().list().join(" ")
       == "{stop}Ō fa{stop}a- lo\u{304} e {stop}ia {divided} a lē{stop} e"
   })
 }
 
-// Every voice has this tune, and the words come after the heading's title.
-fn write_unison(tune: Str, words: Str) {
-  for voice in Voice.all { write_file("pese/{voice.name}.txt", tune) }
-  write_file("pese/hymn.txt", "title: Pese\n{words}\n")
-}
-
 test "--no-punctuation keeps the marks that look like a single quote or a macron" with scenarios {
-  with_hymn(() => {
-    write_unison(
-      "| d : r : m : f / | s : f : m : d |\n",
-      "beats: 4\n\n‛O Fa′a-fe-ta‾i,\nꞌIa ta\u{304}ʻ-u, e!′",
-    )
+  tune = unison("| d : r : m : f / | s : f : m : d |\n")
+  with_hymn(tune, hymn_txt("‛O Fa′a-fe-ta‾i,\nꞌIa ta\u{304}ʻ-u, e!′\n", beats: 4), () => {
     expect run_command("book pese --no-punctuation") == CommandResult {
       stdout: """
         Pese
@@ -890,8 +839,7 @@ test "--no-punctuation keeps the marks that look like a single quote or a macron
 test "a mark that's apart from its letter is refused, with its line" with scenarios {
   line = each("Ie-su,ʻ O le", "o_ʻ a-va", "Fa-ʻ a-fe-tai", "fa-ʻ-a", "le ꞌ a-va", "ma-\u{304}lo")
   reason = "a glottal stop or a long-vowel mark stands apart from its letter"
-  with_hymn(() => {
-    write_unison("| d : r : m : f |\n", "beats: 4\n\nTa-tou\n{line}")
+  with_hymn(unison("| d : r : m : f |\n"), hymn_txt("Ta-tou\n{line}\n", beats: 4), () => {
     for command in ["check pese", "book pese", "sheet pese --no-punctuation"] {
       expect run_command(command)
         == CommandResult { exit_code: 2, stderr: "pese: hymn.txt: line 5: {reason}\n" }
@@ -900,11 +848,9 @@ test "a mark that's apart from its letter is refused, with its line" with scenar
 }
 
 test "a missing bar line is named where it is and where its voice ends" with scenarios {
-  with_hymn(() => {
-    write_unison(
-      "| s | d:r:m:f | d:r:m:f | d:-:- || s | d:r:m:f | d:-:- |\n",
-      "beats: 4\npickup: 1\n\nFa-ʻa-fe-tai i le A-tu-a e\nʻIa vi-i-a pe-a",
-    )
+  tune = unison("| s | d:r:m:f | d:r:m:f | d:-:- || s | d:r:m:f | d:-:- |\n")
+  words = hymn_txt("Fa-ʻa-fe-tai i le A-tu-a e\nʻIa vi-i-a pe-a\n", beats: 4, pickup: 1)
+  with_hymn(tune, words, () => {
     write_file("pese/soprano.txt", "| s | d:r:m:f : d:r:m:f | d:-:- || s | d:r:m:f | d:-:- |\n")
     expect run_command("check pese") == CommandResult {
       exit_code: 1,
@@ -918,11 +864,8 @@ test "a missing bar line is named where it is and where its voice ends" with sce
 }
 
 test "a missing bar line before a repeat doesn't make the repeats differ" with scenarios {
-  with_hymn(() => {
-    write_unison(
-      "| d:r | m:f |: s:s | [1 l:s :| [2 r:d ||\n",
-      "beats: 2\n\nTa-tou pe-se\n|: A-le-lu-ia :|",
-    )
+  tune = unison("| d:r | m:f |: s:s | [1 l:s :| [2 r:d ||\n")
+  with_hymn(tune, hymn_txt("Ta-tou pe-se\n|: A-le-lu-ia :|\n"), () => {
     write_file("pese/tenor.txt", "| d:r : m:f |: s:s | [1 l:s :| [2 r:d ||\n")
     expect run_command("check pese") == CommandResult {
       exit_code: 1,
@@ -936,11 +879,9 @@ test "a missing bar line before a repeat doesn't make the repeats differ" with s
 }
 
 test "a good bar isn't told to change after a slip in a repeat sign" with scenarios {
-  with_hymn(() => {
-    write_unison(
-      "| s | d:r:m:f | d:-:- :| s | d:r:m:f | d:-:- ||\n",
-      "beats: 4\npickup: 1\n\n|: Le A-tu-a le-lei :|\nʻIa vi-i-a pe-a",
-    )
+  tune = unison("| s | d:r:m:f | d:-:- :| s | d:r:m:f | d:-:- ||\n")
+  words = hymn_txt("|: Le A-tu-a le-lei :|\nʻIa vi-i-a pe-a\n", beats: 4, pickup: 1)
+  with_hymn(tune, words, () => {
     write_file("pese/soprano.txt", "| s | d:r:m:f | d:-:- | s | d:r:m:f | d:-:- ||\n")
     expect run_command("check pese") == CommandResult {
       exit_code: 1,
@@ -957,8 +898,8 @@ test "a good bar isn't told to change after a slip in a repeat sign" with scenar
 
 test "a verse's number is refused, with its line" with scenarios {
   reason = "leave out the number, as verses are numbered for you"
-  with_hymn(() => {
-    write_unison("| d : r : m : f |\n", "beats: 4\n\nFaʻa-fe-tai i\n\n2. Ta-tou pe-se")
+  tune = unison("| d : r : m : f |\n")
+  with_hymn(tune, hymn_txt("Faʻa-fe-tai i\n\n2. Ta-tou pe-se\n", beats: 4), () => {
     for command in ["check pese", "book pese", "sheet pese --no-punctuation"] {
       expect run_command(command)
         == CommandResult { exit_code: 2, stderr: "pese: hymn.txt: line 6: {reason}\n" }
@@ -967,12 +908,13 @@ test "a verse's number is refused, with its line" with scenarios {
 }
 
 test "halves, thirds and quarters line up, each time through a repeat" with scenarios {
-  with_hymn(() => {
-    write_file("pese/soprano.txt", "|: d,r,m : f | [1 s : s / :| [2 r : d / ||\n")
-    write_file("pese/alto.txt", "|: s1.s1 : d.,d | [1 t1 : t1 / :| [2 t1 : s1 / ||\n")
-    write_file("pese/tenor.txt", "|: m,m.s : l | [1 s : r / :| [2 f : m / ||\n")
-    write_file("pese/bass.txt", "|: d.d,d : f1 | [1 s1 : s1 / :| [2 s1 : d1 / ||\n")
-    write_file("pese/hymn.txt", "title: Pese\nkey: F\nbeats: 2\n\n|: A-le-lu-ia, ō mai :|\n")
+  tune: Tune = [
+    "|: d,r,m : f | [1 s : s / :| [2 r : d / ||\n",
+    "|: s1.s1 : d.,d | [1 t1 : t1 / :| [2 t1 : s1 / ||\n",
+    "|: m,m.s : l | [1 s : r / :| [2 f : m / ||\n",
+    "|: d.d,d : f1 | [1 s1 : s1 / :| [2 s1 : d1 / ||\n",
+  ]
+  with_hymn(tune, "title: Pese\nkey: F\nbeats: 2\n\n|: A-le-lu-ia, ō mai :|\n", () => {
     expect run_command("sheet pese --width 50") == CommandResult {
       stdout: """
         Pese
@@ -1025,12 +967,13 @@ test "halves, thirds and quarters line up, each time through a repeat" with scen
 
 test "a voice without the repeat is printed beside the others, under both bars' numbers"
     with scenarios {
-  with_hymn(() => {
-    write_file("pese/soprano.txt", "|: d : r / :| m : d / |\n")
-    write_file("pese/alto.txt", "|: d : r / :| m : d / |\n")
-    write_file("pese/tenor.txt", "|: d : r / :| m : d / |\n")
-    write_file("pese/bass.txt", "| d : s1 / | d : d1 / |\n")
-    write_file("pese/hymn.txt", "title: Pese\nbeats: 2\n\nTa-tou\n[SAT] Ta-tou\nō mai\n")
+  tune: Tune = [
+    "|: d : r / :| m : d / |\n",
+    "|: d : r / :| m : d / |\n",
+    "|: d : r / :| m : d / |\n",
+    "| d : s1 / | d : d1 / |\n",
+  ]
+  with_hymn(tune, hymn_txt("Ta-tou\n[SAT] Ta-tou\nō mai\n"), () => {
     expect run_command("sheet pese") == CommandResult {
       exit_code: 1,
       stdout: """
@@ -1055,15 +998,13 @@ test "a voice without the repeat is printed beside the others, under both bars' 
 }
 
 test "repeats are set against the highest voice that's still compared" with scenarios {
-  with_hymn(() => {
-    write_file("pese/soprano.txt", "| d:r:- | m:f |: s:s :| r:d |\n")
-    write_file("pese/alto.txt", "| d:r |: s:s :| r:d |\n")
-    write_file("pese/tenor.txt", "| d:r | m:f |: s:s :| r:d |\n")
-    write_file("pese/bass.txt", "| d:r | m:f |: s:s :| r:d |\n")
-    write_file(
-      "pese/hymn.txt",
-      "title: Pese\nbeats: 2\n\nTa-tou\n[STB] pe-se\n|: Vi-ʻi :|\nō mai\n",
-    )
+  tune: Tune = [
+    "| d:r:- | m:f |: s:s :| r:d |\n",
+    "| d:r |: s:s :| r:d |\n",
+    "| d:r | m:f |: s:s :| r:d |\n",
+    "| d:r | m:f |: s:s :| r:d |\n",
+  ]
+  with_hymn(tune, hymn_txt("Ta-tou\n[STB] pe-se\n|: Vi-ʻi :|\nō mai\n"), () => {
     expect run_command("check pese") == CommandResult {
       exit_code: 1,
       stdout: """
@@ -1076,12 +1017,13 @@ test "repeats are set against the highest voice that's still compared" with scen
 }
 
 test "a bar is set against the same written bar, though the repeats differ" with scenarios {
-  with_hymn(() => {
-    write_file("pese/soprano.txt", "| s | d:- || s | d:-:- |\n")
-    write_file("pese/alto.txt", "| s | d:- :| s | d:- |\n")
-    write_file("pese/tenor.txt", "| s | d:- :| s | d:- |\n")
-    write_file("pese/bass.txt", "| s | d:- :| s | d:- |\n")
-    write_file("pese/hymn.txt", "title: Pese\nbeats: 3\npickup: 1\n\nTa-tou\n[ATB] Ta-tou\nō mai\n")
+  tune: Tune = [
+    "| s | d:- || s | d:-:- |\n",
+    "| s | d:- :| s | d:- |\n",
+    "| s | d:- :| s | d:- |\n",
+    "| s | d:- :| s | d:- |\n",
+  ]
+  with_hymn(tune, hymn_txt("Ta-tou\n[ATB] Ta-tou\nō mai\n", beats: 3, pickup: 1), () => {
     expect run_command("check pese") == CommandResult {
       exit_code: 1,
       stdout: """
@@ -1094,20 +1036,14 @@ test "a bar is set against the same written bar, though the repeats differ" with
 }
 
 test "check goes on past a hymn that it can't read, and exits with the worst code" with scenarios {
-  with_hymn(() => {
-    write_file("pese/soprano.txt", "| d : r | m : f |\n")
-    write_file("pese/alto.txt", "| - : r | m : f |\n")
-    write_file("pese/tenor.txt", "| d : r | m : f |\n")
-    write_file("pese/bass.txt", "| d : 0 | _m : f |\n")
-    write_file(
-      "pese/hymn.txt",
-      "title: Pese\nbeats: 2\n\n[ST] Ta-tou pe-se\n[A] ō mai ia\n[B] ō mai\n",
-    )
-    write_file("lelei/soprano.txt", "| d : r |\n")
-    write_file("lelei/alto.txt", "| d : r |\n")
-    write_file("lelei/tenor.txt", "| d : r |\n")
-    write_file("lelei/bass.txt", "| d : r |\n")
-    write_file("lelei/hymn.txt", "title: Pese\nbeats: 2\n\nTa-tou\n")
+  tune: Tune = [
+    "| d : r | m : f |\n",
+    "| - : r | m : f |\n",
+    "| d : r | m : f |\n",
+    "| d : 0 | _m : f |\n",
+  ]
+  with_hymn(tune, hymn_txt("[ST] Ta-tou pe-se\n[A] ō mai ia\n[B] ō mai\n"), () => {
+    write_hymn("lelei", unison("| d : r |\n"), hymn_txt("Ta-tou\n"))
     expect run_command("check pese leiloa lelei") == CommandResult {
       exit_code: 2,
       stdout: """
@@ -1123,12 +1059,8 @@ test "check goes on past a hymn that it can't read, and exits with the worst cod
 
 test "a bare page keeps each quote that touches its word, and a bar too wide for the page"
     with scenarios {
-  with_hymn(() => {
-    write_file("pese/soprano.txt", "| d : r : m : f / | s : f : m : d |\n")
-    write_file("pese/alto.txt", "| d : r : m : f / | s : f : m : d |\n")
-    write_file("pese/tenor.txt", "| d : r : m : f / | s : f : m : d |\n")
-    write_file("pese/bass.txt", "| d : r : m : f / | s : f : m : d |\n")
-    write_file("pese/hymn.txt", "title: Pese\nbeats: 4\n\n‘‘Ia Ie-su,’ O\nfa-'-a-ta‾′ le\n")
+  tune = unison("| d : r : m : f / | s : f : m : d |\n")
+  with_hymn(tune, hymn_txt("‘‘Ia Ie-su,’ O\nfa-'-a-ta‾′ le\n", beats: 4), () => {
     expect run_command("book pese --no-punctuation --width 10") == CommandResult {
       stdout: """
         Pese
@@ -1154,12 +1086,7 @@ test "a bare page keeps each quote that touches its word, and a bar too wide for
 }
 
 test "a long-vowel mark that stands alone is refused" with scenarios {
-  with_hymn(() => {
-    write_file("pese/soprano.txt", "| d : r : m : f |\n")
-    write_file("pese/alto.txt", "| d : r : m : f |\n")
-    write_file("pese/tenor.txt", "| d : r : m : f |\n")
-    write_file("pese/bass.txt", "| d : r : m : f |\n")
-    write_file("pese/hymn.txt", "title: Pese\nbeats: 4\n\nTa-tou ¯ pe-se\n")
+  with_hymn(unison("| d : r : m : f |\n"), hymn_txt("Ta-tou ¯ pe-se\n", beats: 4), () => {
     expect run_command("sheet pese") == CommandResult {
       exit_code: 2,
       stderr: "pese: hymn.txt: line 4: a glottal stop or a long-vowel mark stands apart from its letter\n",
@@ -1168,12 +1095,13 @@ test "a long-vowel mark that stands alone is refused" with scenarios {
 }
 
 test "compare refuses a note that neither reader knows" with scenarios {
-  with_hymn(() => {
-    write_file("pese/soprano.txt", "| d : r | m : f |\n")
-    write_file("pese/alto.txt", "| d : r | m : x |\n")
-    write_file("pese/tenor.txt", "| d : r | m : f |\n")
-    write_file("pese/bass.txt", "| d : r | m : f |\n")
-    write_file("pese/hymn.txt", "title: Pese\nbeats: 2\n\nTa-tou pe-se\n")
+  tune: Tune = [
+    "| d : r | m : f |\n",
+    "| d : r | m : x |\n",
+    "| d : r | m : f |\n",
+    "| d : r | m : f |\n",
+  ]
+  with_hymn(tune, hymn_txt("Ta-tou pe-se\n"), () => {
     expect run_command("compare pese")
       == CommandResult { exit_code: 2, stderr: "pese: alto.txt: bar 2: \"x\" isn't a note\n" }
   })
