@@ -2,8 +2,9 @@
 import unicode
 import ./drafts { Draft }
 import ./findings
-import ./helpers
+import ./helpers { hymn_of, hymn_txt }
 import ./music { Voice }
+import ./pages { reasons, without_reasons }
 import ./sheet { Sheet }
 import ./words
 
@@ -11,8 +12,8 @@ import ./words
 // two voices may agree in one verse and not in another. Ten verses need a wider margin.
 data Picks { size: Int, choices: List<[Bool; 4]> } where 1 <= size <= 12 and 1 <= choices.size <= 3
 
-fn hymn_of(draft: Draft, picks: Picks) -> Hymn? {
-  typed = words.read_words(try draft.words())
+fn picked_hymn(draft: Draft, picks: Picks) -> Hymn? {
+  typed = hymn_of(draft.tune(), try draft.words())
   verses = List.filled_by(picks.size, at => {
     var lines = List<words.Line>()
     for row, voice in Voice.all {
@@ -25,14 +26,17 @@ fn hymn_of(draft: Draft, picks: Picks) -> Hymn? {
     words.Verse { number: at + 1, lines }
   })
 
-  scores = Voice.all.map(voice => draft.score(voice))
-  parts = helpers.parts_of(scores.map(score => score.notation[..]))
-  Hymn { heading: typed.heading, parts, verses }
+  Hymn { ..typed, verses }
+}
+
+fn margin_for(verse_count: Int) -> Int {
+  if verse_count < 10 { 2 } else { 3 }
 }
 
 // Cuts the page into systems. Each begins with the row above the soprano's notes.
-fn read_systems(page: Str, margin: Int) -> List<List<Row>> {
-  lines = page.split('\n').filter(line => not line.starts_with("! "))[3..]
+fn read_systems(page: Str, verse_count: Int) -> List<List<Row>> {
+  margin = margin_for(verse_count)
+  lines = pages.music_lines(page)
   var systems = List<List<Row>>()
   for at, line in lines {
     if lines.get(at + 1) is some(next) and next.starts_with("S") {
@@ -47,7 +51,7 @@ fn read_systems(page: Str, margin: Int) -> List<List<Row>> {
     })
   }
 
-  if page.contains("\n! ") { expect systems[systems.size - 1].pop() == Row { text: "" } }
+  if not reasons(page).is_empty() { expect systems[systems.size - 1].pop() == Row { text: "" } }
   systems
 }
 
@@ -87,9 +91,9 @@ fn as_sheet(systems: [List<Row>], verse: Int, verse_count: Int) -> Text {
 // Each of a voice's notes and bare dashes, with the word beneath it. No word is under anything
 // else.
 fn sung(text: Str, voice: Int) -> List<(Text, Text?)> {
-  page = sheet.systems_in(text)
-  under = sheet.tokens(page, 2 + 2 * voice, " ")
-  pairs = sheet.tokens(page, 1 + 2 * voice, sheet.between_notes).map(note => {
+  page = pages.systems_in(text)
+  under = pages.tokens(page, 2 + 2 * voice, " ")
+  pairs = pages.tokens(page, 1 + 2 * voice, pages.between_notes).map(note => {
     (
       note.text,
       under.first_where(word => (word.system, word.column) == (note.system, note.column))?.text,
@@ -105,8 +109,8 @@ test "the first words beneath a voice's notes are those of each verse's own shee
   picks: Picks,
   width: u8,
 ) {
-  hymn = hymn_of(draft, picks) else return
-  systems = read_systems(Book(hymn, width).text, if picks.size < 10 { 2 } else { 3 })
+  hymn = picked_hymn(draft, picks) else return
+  systems = read_systems(Book(hymn, width).text, picks.size)
   for at, verse in hymn.verses {
     own = Sheet(hymn, verse, width).text
     copied = as_sheet(systems, at, picks.size)
@@ -119,9 +123,9 @@ test "the page prints no row that its two rules leave out, and fills its width" 
   picks: Picks,
   width: u8,
 ) {
-  hymn = hymn_of(draft, picks) else return
-  margin = if picks.size < 10 { 2 } else { 3 }
-  systems = read_systems(Book(hymn, width).text, margin)
+  hymn = picked_hymn(draft, picks) else return
+  margin = margin_for(picks.size)
+  systems = read_systems(Book(hymn, width).text, picks.size)
   for at, system in systems {
     for row, voice in Voice.all {
       read = first_words(system, voice, picks.size)
@@ -149,23 +153,23 @@ test "the page keeps time, shows each breath, and has a ! wherever a sheet does"
   picks: Picks,
   width: u8,
 ) {
-  hymn = hymn_of(draft, picks) else return
+  hymn = picked_hymn(draft, picks) else return
   text = Book(hymn, width).text
-  copied = as_sheet(read_systems(text, if picks.size < 10 { 2 } else { 3 }), 0, picks.size)
-  page = sheet.systems_in(copied.replace(" -", "  "))
-  var everyone = List<(drafts.Event, sheet.Token)>()
+  copied = as_sheet(read_systems(text, picks.size), 0, picks.size)
+  page = pages.systems_in(copied.replace(" -", "  "))
+  var everyone = List<(drafts.Event, pages.Token)>()
   for row, voice in Voice.all {
     events = draft.score(voice).events
-    sheet.expect_breaths(copied, row, events)
-    notes = sheet.tokens(page, 1 + 2 * row, sheet.between_notes)
+    pages.expect_breaths(copied, row, events)
+    notes = pages.tokens(page, 1 + 2 * row, pages.between_notes)
     for at, event in events { everyone.push((event, notes[at])) }
   }
 
-  sheet.expect_in_time(everyone)
+  pages.expect_in_time(everyone)
 
   sheets = hymn.verses.map(verse => Sheet(hymn, verse, width).text)
-  on_sheets = sheets.map(own => sheet.headings(sheet.systems_in(own)))
-  expect sheet.headings(page) == List.filled_by(on_sheets[0].size, bar => {
+  on_sheets = sheets.map(own => pages.headings(pages.systems_in(own)))
+  expect pages.headings(page) == List.filled_by(on_sheets[0].size, bar => {
     is_named = on_sheets.any(headings => headings[bar].ends_with(" !"))
     "{on_sheets[0][bar].trim_suffix(" !")}{if is_named { " !" } else { "" }}"
   })
@@ -173,14 +177,8 @@ test "the page keeps time, shows each breath, and has a ! wherever a sheet does"
   expect reasons(text) == findings.listed_together(sheets.map(own => reasons(own)))
 }
 
-fn reasons(page: Str) -> List<Text> {
-  page.lines().filter_map(line => line.strip_prefix("! ")).map(line => "{line}")
-}
-
-fn rows_of(notations: [Str], verses: Str) -> List<Text> {
-  typed = words.read_words("title: Pese\nbeats: 2\n\n{verses}")
-  hymn = Hymn { heading: typed.heading, parts: helpers.parts_of(notations), verses: typed.verses }
-  Book(hymn, 80).text.lines()[4..].map(line => "{line}")
+fn rows_of(tune: [Text], verses: Str) -> List<Text> {
+  Book(hymn_of(tune, hymn_txt(verses)), 80).text.lines()[4..].map(line => "{line}")
 }
 
 test "rows differ by a ?, a _, a macron's spelling or the columns of their words" {
@@ -218,15 +216,13 @@ fn punctuated(take hymn: Hymn, signs: Signs) -> Hymn {
   hymn
 }
 
-fn without_reasons(page: Str) -> Str { page.cut_text("\n! ").0 }
-
 test "bare words are laid out as if they had no punctuation, and are quoted with it" (
   draft: Draft,
   picks: Picks,
   signs: Signs,
   width: u8,
 ) {
-  hymn = hymn_of(draft, picks) else return
+  hymn = picked_hymn(draft, picks) else return
   (typed, plain) = (punctuated(hymn, signs), punctuated(hymn, [:nothing]))
   page = Book(typed, width, :bare).text
   expect without_reasons(page) == without_reasons(Book(plain, width).text)
@@ -244,10 +240,9 @@ test "each bare syllable is under the same note as with its punctuation, and the
   signs: Signs,
   width: u8,
 ) {
-  hymn = punctuated(hymn_of(draft, picks) else return, signs)
-  margin = if picks.size < 10 { 2 } else { 3 }
-  bare_page = read_systems(Book(hymn, width, :bare).text, margin)
-  typed_page = read_systems(Book(hymn, width).text, margin)
+  hymn = punctuated(picked_hymn(draft, picks) else return, signs)
+  bare_page = read_systems(Book(hymn, width, :bare).text, picks.size)
+  typed_page = read_systems(Book(hymn, width).text, picks.size)
   for at, verse in hymn.verses {
     expect_only_signs_go(as_sheet(bare_page, at, picks.size), as_sheet(typed_page, at, picks.size))
     expect_only_signs_go(Sheet(hymn, verse, width, :bare).text, Sheet(hymn, verse, width).text)
@@ -255,7 +250,7 @@ test "each bare syllable is under the same note as with its punctuation, and the
 }
 
 fn expect_only_signs_go(bare: Str, typed: Str) {
-  expect sheet.headings(sheet.systems_in(bare)) == sheet.headings(sheet.systems_in(typed))
+  expect pages.headings(pages.systems_in(bare)) == pages.headings(pages.systems_in(typed))
   for voice in 0..4 {
     expect sung(bare, voice)
       == sung(typed, voice).map(((note, word)) => (note, word.map(text => without_signs(text))))

@@ -1,10 +1,7 @@
-import ./helpers
-import ./words
+import ./helpers { hymn_of, hymn_txt }
 
 fn listed(notation: Str, verses: [Str]) -> List<Text> {
-  typed = words.read_words("title: Pese\nbeats: 2\n\n{verses.join("\n\n")}")
-  hymn = Hymn { heading: typed.heading, parts: helpers.parts_of([notation]), verses: typed.verses }
-  misfits(hymn).map(misfit => misfit.message())
+  misfits(hymn_of([notation], hymn_txt(verses.join("\n\n")))).map(misfit => misfit.message())
 }
 
 test "what every verse has is listed once, where verse 1's would be" {

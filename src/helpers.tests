@@ -1,6 +1,15 @@
-import ./hymn { Part }
+// Builds hymns for the tests, with the program's own readers.
+import ./hymn { Hymn, Part }
 import ./music { Voice }
 import ./reader
+import ./words { read_words }
+
+// `typed` is the whole of hymn.txt.
+pub fn hymn_of(tune: [Text], typed: Str) -> Hymn {
+  words = read_words(typed)
+  parts = parts_of(tune.map(notation => notation[..]))
+  Hymn { heading: words.heading, parts, verses: words.verses }
+}
 
 // Gives the notations to the voices, from the soprano down.
 pub fn parts_of(notations: [Str]) -> List<Part> {

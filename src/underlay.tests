@@ -1,8 +1,8 @@
-import ./helpers
+import ./helpers { hymn_of, hymn_txt }
 
 fn complaints(notation: Str, lines: Str) -> List<Text> {
-  verse = words.read_words("title: Pese\nbeats: 2\n\n{lines}").verses[0]
-  Underlay(helpers.parts_of([notation])[0], verse).misfits.map(misfit => misfit.message())
+  hymn = hymn_of([notation], hymn_txt(lines))
+  Underlay(hymn.parts[0], hymn.verses[0]).misfits.map(misfit => misfit.message())
 }
 
 test "words fit through repeats, endings and underscores" {

@@ -4,6 +4,7 @@ import ../drafts { Draft }
 import ../findings
 import ../helpers { hymn_txt }
 import ../main { with_hymn }
+import ../pages
 import ./samples { late_entries, two_phrases, two_verses }
 
 // Under two_phrases, the bass has a syllable too many in the chorus, and the tenor one too few in
@@ -104,8 +105,7 @@ test "check, sheet and book name the same things, and exit alike" (draft: Draft)
     var by_verse = List<List<Text>>()
     for verse in 1..=drafts.verse_count {
       sheet = run_command("sheet pese --verse {verse}")
-      reasons =
-        sheet.stdout.lines().filter_map(line => line.strip_prefix("! ")).map(line => "{line}")
+      reasons = pages.reasons(sheet.stdout)
       expect reasons.size == findings.expected(draft, verse).size
       expect sheet.exit_code == if reasons.is_empty() { 0 } else { 1 }
       by_verse.push(reasons)
@@ -118,8 +118,7 @@ test "check, sheet and book name the same things, and exit alike" (draft: Draft)
     expect checked.exit_code == if shown.is_empty() { 0 } else { 1 }
 
     page = run_command("book pese")
-    expect page.stdout.lines().filter_map(line => line.strip_prefix("! ")).map(line => "{line}")
-      == shown
+    expect pages.reasons(page.stdout) == shown
     expect page.exit_code == checked.exit_code
 
     // check names the beats once, and each sheet names them again.
