@@ -24,7 +24,10 @@ pub table Syllable | typed: Str {
 // `divided` is a repeat that begins and ends in the middle of a bar, and `double_barred` is a bar
 // that a double bar divides.
 pub type Section = plain | repeated | with_endings | divided | double_barred
-pub data Beat { rhythm: Rhythm, sounds: [Sound; 4], has_breath: Bool }
+
+// The rhythm says how many of the sounds are used, and each may have a breath after it.
+pub data Beat { rhythm: Rhythm, sounds: [Sound; 4], breaths: [Bool; 4] }
+
 pub data Word { syllable: Syllable, is_carried: Bool }
 
 pub type Fault =
@@ -34,7 +37,7 @@ pub type Fault =
   | lost_bar_line
   | extra_bar_line
   | other_line   // A plain bar line is typed as a double bar, or a double bar as a plain one.
-  | loose_marks  // A bar's holds and underscores may have no note before them.
+  | loose_marks  // A bar is typed loosely, as type_bar says.
   | short_line
   | long_line
   | lost_line
@@ -197,7 +200,9 @@ pub fn cut_bar(edit bars: List<PlannedBar>, edit turns: List<Turn>, at: Int, bea
   turns = sung
 }
 
-fn type_bar(beats: [Beat], is_loose: Bool) -> (Text, List<Event>) {
+// A loose bar is typed just as it was generated. In any other, each hold and underscore has a note
+// before it, and a breath comes only at the end of a beat.
+pub fn type_bar(beats: [Beat], is_loose: Bool) -> (Text, List<Event>) {
   var texts = List<Text>(), events = List<Event>()
   for count, beat in beats {
     var text = ""
@@ -209,12 +214,12 @@ fn type_bar(beats: [Beat], is_loose: Bool) -> (Text, List<Event>) {
         sound = :note(Pitch { degree: :s })
       }
 
-      text.add("{dividers[at]}{sound.written()}")
-      has_breath = beat.has_breath and at == onsets.size - 1
+      has_breath = beat.breaths[at] and (is_loose or at == onsets.size - 1)
+      text.add("{dividers[at]}{sound.written()}{if has_breath { " /" } else { "" }}")
       events.push(Event { bar: 0, time: count * 100 + onset, sound, has_breath })
     }
 
-    texts.push(if beat.has_breath { "{text} /" } else { text })
+    texts.push(text)
   }
 
   (texts.join(" : "), events)

@@ -1,33 +1,30 @@
 // Prints generated hymns, most of which don't fit, and reads the page back as a singer would.
-import ./drafts { Draft, Event, Rhythm, Syllable }
+import ./drafts { Beat, Draft, Event, Syllable }
 import ./findings
 import ./helpers { hymn_of, hymn_txt }
-import ./music { Sound, Voice }
+import ./music { Voice }
 import ./pages {
   Token, between_notes, expect_breaths, expect_in_time, headings, reasons, systems_in, tokens,
 }
 
-data Beat { rhythm: Rhythm, sounds: [Sound; 4] }
 type Beats = List<Beat> where 1 <= it.size <= 3
-type Tune = List<Beats> where 1 <= it.size <= 4
+type Melody = List<Beats> where 1 <= it.size <= 4
 type Lyric = List<Syllable> where it.size >= 1
 
-// `breaths` says which of the marks have one, and is gone round as often as it takes.
-fn compose(tune: Tune, breaths: [Bool]) -> (Text, List<Event>) {
+// One voice's notation and its marks, in bars of any length.
+fn type_melody(melody: Melody) -> (Text, List<Event>) {
   var notation = "", events = List<Event>()
-  for bar, beats_in_bar in tune {
-    for count, beat in beats_in_bar {
-      notation.add(if count == 0 { "|" } else { ":" })
-      dividers = beat.rhythm.pattern.split('x').list()
-      for at, onset in beat.rhythm.onsets.words().filter_map(word => word.to_int()) {
-        has_breath = breaths[events.size % breaths.size]
-        notation.add("{dividers[at]}{beat.sounds[at].written()}{if has_breath { "/" } else { "" }}")
-        events.push(Event { bar, time: count * 100 + onset, sound: beat.sounds[at], has_breath })
-      }
-    }
+  for bar, beats in melody {
+    (text, in_bar) = drafts.type_bar(beats, is_loose: true)
+    notation.add("| {text} ")
+    events.append(in_bar.map(event => Event { ..event, bar }))
   }
 
   (notation, events)
+}
+
+fn without_breaths(melody: Melody) -> Melody {
+  melody.map(beats => beats.map(beat => Beat { ..beat, breaths: [false; 4] }))
 }
 
 // Only a system of one bar may be wider than the page.
@@ -39,20 +36,20 @@ fn expect_within(page: [Text], width: Int) {
 }
 
 test "the printed page keeps time and loses no syllable" (
-  tunes: [Tune; 4],
+  melodies: [Melody; 4],
   lyric: Lyric,
   width: u8,
 ) {
-  composed = tunes.map(tune => compose(tune, [false]))
+  voices = melodies.map(melody => type_melody(without_breaths(melody)))
   typed: List<Text> = lyric.map(syllable => syllable.typed)
-  hymn = hymn_of(composed.map(voice => voice.0), hymn_txt(typed.join(" ")))
+  hymn = hymn_of(voices.map(voice => voice.0), hymn_txt(typed.join(" ")))
   text = Sheet(hymn, hymn.verses[0], width).text
 
   // A dash with no punctuation before it only shows that a note goes on.
   page = systems_in(text.replace(" -", "  "))
   var everyone = List<(Event, Token)>()
   for voice, part in hymn.parts {
-    events = composed[voice].1
+    events = voices[voice].1
     notes = tokens(page, 1 + 2 * voice, between_notes)
     expect notes.map(note => note.text) == events.map(event => event.sound.written())
 
@@ -75,20 +72,17 @@ test "the printed page keeps time and loses no syllable" (
   expect_within(page, width)
 }
 
-type Breaths = List<Bool> where it.size >= 1
-
 test "a breath may follow any mark, and the page still keeps time and its width" (
-  tunes: [Tune; 4],
-  breaths: Breaths,
+  melodies: [Melody; 4],
   width: u8,
 ) {
-  composed = tunes.map(tune => compose(tune, breaths))
-  hymn = hymn_of(composed.map(voice => voice.0), hymn_txt("e"))
+  voices = melodies.map(melody => type_melody(melody))
+  hymn = hymn_of(voices.map(voice => voice.0), hymn_txt("e"))
   text = Sheet(hymn, hymn.verses[0], width).text
 
   page = systems_in(text.replace(" -", "  "))
   var everyone = List<(Event, Token)>()
-  for voice, (_, events) in composed {
+  for voice, (_, events) in voices {
     expect_breaths(text, voice, events)
     notes = tokens(page, 1 + 2 * voice, between_notes)
     for at, event in events { everyone.push((event, notes[at])) }
