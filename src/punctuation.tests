@@ -1,3 +1,4 @@
+import ./spellings { glottal_stops, single_quotes }
 import ./syllables { split }
 
 fn bare_line(line: Str) -> Text { split(line).map(syllable => bare(syllable)).join(" ") }
@@ -16,7 +17,7 @@ test "a bare syllable keeps its hyphens, dashes and underscores, and digits and 
 }
 
 test "a bare syllable keeps every way to type a glottal stop or a long vowel" {
-  stop = each("ʻ", "ʼ", "'", "‘", "’", "`", "‛", "′")
+  stop = each(glottal_stops)
   vowel = each("ā", "a\u{304}", "Ō", "â", "a¯", "aˉ", "a^")
   expect bare_line("“{stop}{vowel}, f{vowel}{stop}{vowel}! ({vowel}{stop})")
     == "{stop}{vowel} f{vowel}{stop}{vowel} {vowel}{stop}"
@@ -25,7 +26,7 @@ test "a bare syllable keeps every way to type a glottal stop or a long vowel" {
 }
 
 test "a single quote goes where punctuation parts it from its word" {
-  quote = each("'", "‘", "’", "‛", "′", "‾")
+  quote = each(single_quotes)
   expect bare_line("{quote}“A-men!”{quote} e,{quote} _.{quote}") == "A- men e _"
   expect bare_line("{quote}{quote}Ia") == "{quote}Ia"
 }

@@ -1,3 +1,5 @@
+import ./spellings { glottal_stops }
+
 test "hyphens and spaces divide syllables" {
   expect split(" Faʻa-fe-tai  i\u{a0}le\tA\u{2011}tu-a, ")
     == ["Faʻa-", "fe-", "tai", "i", "le", "A\u{2011}", "tu-", "a,"]
@@ -15,7 +17,7 @@ test "punctuation takes no note" {
 }
 
 test "every way to type a glottal stop or a long vowel is kept" {
-  stop = each("ʻ", "ʼ", "'", "‘", "’", "`")
+  stop = each(glottal_stops)
   vowel = each("ā", "a\u{304}", "Ō", "â")
   expect split("{stop}{vowel} fa-{stop}{vowel} i {stop}u-a {stop}")
     == ["{stop}{vowel}", "fa-", "{stop}{vowel}", "i", "{stop}u-", "a{stop}"]

@@ -1,4 +1,5 @@
 import ./punctuation
+import ./spellings { glottal_stops, single_quotes, sure_stops }
 
 const heading = "title: Pese\nbeats: 4\n\n"
 const loose_mark = "line 4: a glottal stop or a long-vowel mark stands apart from its letter"
@@ -110,7 +111,7 @@ test "at a :| on its line, a voice goes back to the last |: or its own last :|" 
 }
 
 test "a glottal stop that stands alone doesn't move to the word before" {
-  expect refusal(heading + "le {each("ʻ", "‛", "′", "‾")} a-va") == loose_mark
+  expect refusal(heading + "le {each(glottal_stops)} a-va") == loose_mark
 }
 
 test "a single quote may close a quotation" { expect sung_by(:bass, "‘Ie-su,’ O") == "‘Ie- su,’ O" }
@@ -118,7 +119,7 @@ test "a single quote may close a quotation" { expect sung_by(:bass, "‘Ie-su,�
 fn each_neighbor() -> Str { each("", "a", " ", "-", "_", ",") }
 
 test "a glottal stop or a long-vowel mark stays with a sound of its own word" {
-  mark: Str = each("ʻ", "ʼ", "'", "‘", "’", "`", "\u{304}", "¯", "ˉ", "^")
+  mark = each(glottal_stops + ["\u{304}", "¯", "ˉ", "^"])
   line = "{each_neighbor()}{each_neighbor()}{mark}{each_neighbor()}{each_neighbor()}"
 
   // A line that begins with a letter isn't refused for a mark that's against one.
@@ -189,7 +190,7 @@ fn outcome(line: Str) -> Text {
 }
 
 test "no rule tells one kind of single quote from another" {
-  quote: Str = each("‘", "’", "‛", "′", "‾")
+  quote = each(single_quotes)
   line = "{each("", "e")}{each_neighbor()}{each("", "'")}'{each_neighbor()}{each_neighbor()}"
   expect outcome(line.replace("'", quote)) == outcome(line).replace("'", quote)
 }
@@ -204,7 +205,7 @@ fn ends_with_letter(text: Str) -> Bool {
 }
 
 test "a line is accepted just when its glottal stop touches a letter" {
-  stop = each("ʻ", "ʼ", "ꞌ", "Ꞌ", "`")
+  stop = each(sure_stops)
   (before, after) = ("le{each_part()}{each_part()}", "{each_part()}{each("", "a")}")
   touches =
     ends_with_letter(before) or ["a", "F", "ō", "o", "e"].any(letter => after.starts_with(letter))

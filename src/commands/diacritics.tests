@@ -2,10 +2,11 @@
 import server/scenarios { CommandResult, run_command }
 import ../helpers { hymn_txt }
 import ../main { with_hymn }
+import ../spellings { glottal_stops, sure_stops }
 import ./samples { four_bars, late_entries, unison }
 
 test "each long vowel and glottal stop is printed as it was typed" with scenarios {
-  stop = each("ʻ", "ʼ", "'", "‘", "’", "`")
+  stop = each(glottal_stops)
   vowels = each("āēīōū", "ĀĒĪŌŪ", "âêîôû", "a\u{304}e\u{304}i\u{304}o\u{304}u\u{304}")
   word = "{stop}{vowels}{stop}"
   lines = "{word}\n|: [SATB] {word}-{word} :|"
@@ -18,11 +19,11 @@ test "each long vowel and glottal stop is printed as it was typed" with scenario
 }
 
 test "--no-punctuation leaves each long vowel and glottal stop as it was typed" with scenarios {
-  stop = each("ʻ", "ʼ", "'", "‘", "’", "`")
+  stop = each(glottal_stops)
   command = each("sheet", "book")
 
   // Only a single quote may stand between hyphens.
-  divided = if stop is "ʻ" | "ʼ" | "`" { "fa{stop}-" } else { "fa-{stop}-" }
+  divided = if sure_stops.has(stop) { "fa{stop}-" } else { "fa-{stop}-" }
   typed = "“{stop}Ō, fa{stop}a-lo\u{304} e!”\n({stop}ia) {divided}a, lē{stop} e."
   with_hymn(four_bars, hymn_txt(typed), () => {
     page = run_command("{command} pese --no-punctuation").stdout
