@@ -17,8 +17,8 @@ pub fn Book.new(hymn: Hymn, page_width: Int, wording: Wording = :as_typed) -> Bo
   printed = layout.systems(hymn, underlays, misfits, page_width - margin, wording)
     .map(system => { system.text(words_to_print(system.staves), margin) })
 
-  verses = hymn.verses.size.with_noun("verse", "verses")
-  Book { text: layout.page(hymn.heading, verses, printed, misfits), misfits }
+  caption = hymn.verses.size.with_noun("verse", "verses")
+  Book { text: layout.page(hymn.heading, caption, printed, misfits), misfits }
 }
 
 // Nothing that a verse's sheet names is missing from the page's list, which is check's too.

@@ -11,7 +11,7 @@ import ./words { Heading }
 // One voice's share of a system: a row of notes, and a row of words for each verse.
 pub data Stave { voice: Voice, notes: Text, words: List<Text> }
 
-// The bars that go side by side. Its rows have no margin yet.
+// One bar, or several that go side by side. Its rows have no margin yet.
 pub data System { numbers: Text, staves: List<Stave> }
 
 // The label stands in the margin.
@@ -20,10 +20,11 @@ pub data Row { label: Text = "", text: Text }
 // How the syllables are printed.
 pub type Wording = as_typed | bare
 
-// Each verse has an underlay for each voice. `room` is the page's width without its margin.
+// `underlays` has a list for each verse, with one for each voice. `room` is the page's width
+// without its margin.
 pub fn systems(
   hymn: Hymn,
-  verses: [List<Underlay>],
+  underlays: [List<Underlay>],
   misfits: [Misfit],
   room: Int,
   wording: Wording,
@@ -36,10 +37,11 @@ pub fn systems(
   bar_count = hymn.parts.map(part => part.bars.size).max() else panic("a hymn has voices")
   bars = List.filled_by(bar_count, position => {
     flag = if flagged.has(position) { " !" } else { "" }
-    draw_bar("{bar_label(hymn, position)}{flag}", verses, position, wording)
+    staves = draw_bar(hymn, underlays, position, wording)
+    System { numbers: "{bar_label(hymn, position)}{flag} ", staves }
   })
 
-  fill_systems(bars, room).map(system => into_staves(system, hymn, verses.size))
+  fill_systems(bars, blank_staves(hymn, underlays.size), room)
 }
 
 // `words` has the rows to print beneath each voice's notes.
@@ -53,11 +55,11 @@ pub fn System.text(self, words: [List<Row>], margin: Int) -> Text {
   rows.map(row => "{"{row.label.pad_end(margin)}{row.text}".trim_end()}").join("\n")
 }
 
-// `verses` says which verses the page has.
-pub fn page(heading: Heading, verses: Str, take printed: List<Text>, misfits: [Misfit]) -> Text {
+// The caption says which verses the page has, as in "Verse 2" or "3 verses".
+pub fn page(heading: Heading, caption: Str, take printed: List<Text>, misfits: [Misfit]) -> Text {
   key = if heading.key is some(name) { ", key {name}" } else { "" }
   meter = "{heading.meter.beats.with_noun("beat", "beats")} in a bar"
-  var paragraphs: List<Text> = ["{heading.title}\n{verses}{key}, {meter}"]
+  var paragraphs: List<Text> = ["{heading.title}\n{caption}{key}, {meter}"]
   paragraphs.append(printed)
   if not misfits.is_empty() {
     paragraphs.push("! " + misfits.map(misfit => misfit.message()).join("\n! "))
@@ -76,44 +78,62 @@ fn bar_label(hymn: Hymn, position: Int) -> Text {
   labels.join("/")
 }
 
-// A row for bar numbers, and then for each voice a row of notes and each verse's row of words.
-type Block { rows: List<Text> }
-
-// Widths are as they're seen, since a macron may be a character that takes no room.
-fn Block.width(self) -> Int { @rows.map(row => unicode.display_width(row)).max() else 0 }
-
-// Adds a block on the right, padded so that the next one starts level too.
-fn Block.add(edit self, right: Block, gap: Int = 0) {
-  width = right.width() + gap
-  for at, row in right.rows { @rows[at].add(unicode.pad_end(row, width)) }
+fn blank_staves(hymn: Hymn, verse_count: Int) -> List<Stave> {
+  hymn.parts.map(part => Stave {
+    voice: part.voice,
+    notes: "",
+    words: List.filled(verse_count, ""),
+  })
 }
 
-fn draw_bar(label: Str, verses: [List<Underlay>], position: Int, wording: Wording) -> Block {
-  // Every verse has the same notes, and a voice that has ended has none.
-  marks: List<List<Mark>> =
-    verses[0].map(voice => voice.bars.get(position).map(bar => bar.map(item => item.mark)) else [])
-  var bar = Block { rows: List.filled(1 + marks.size * (1 + verses.size), "") }
+// Widths are as they're seen, since a macron may be a character that takes no room.
+fn width_of(staves: [Stave]) -> Int {
+  var width = 0
+  for stave in staves {
+    width = max(width, unicode.display_width(stave.notes))
+    for row in stave.words { width = max(width, unicode.display_width(row)) }
+  }
+
+  width
+}
+
+// Adds to the right of every row, padded to this width so that what comes next starts level too.
+fn add_beside(edit staves: List<Stave>, right: [Stave], width: Int) {
+  for at, edit stave in staves {
+    stave.notes.add(unicode.pad_end(right[at].notes, width))
+    for verse, edit row in stave.words { row.add(unicode.pad_end(right[at].words[verse], width)) }
+  }
+}
+
+fn draw_bar(
+  hymn: Hymn,
+  underlays: [List<Underlay>],
+  position: Int,
+  wording: Wording,
+) -> List<Stave> {
+  // A voice that has ended has no marks.
+  marks: List<List<Mark>> = hymn.parts.map(part => part.bars.get(position)?.bar.marks else [])
   lined_up = columns.line_up(marks)
+
+  // Each column is drawn over the one before, and then added to the bar with a space after it.
+  var bar = blank_staves(hymn, underlays.size), drawn = blank_staves(hymn, underlays.size)
   for at, column in lined_up {
-    var rows: List<Text> = [""]
-    for voice, cell in column.cells {
-      breath = if columns.is_breath_at(lined_up, at, voice, marks[voice]) { " /" } else { "" }
-      rows.push(draw_note(cell, column.tick, marks[voice]) + breath)
-      for verse in verses {
-        rows.push(
-          if cell is :begins(index) {
-            draw_word(verse[voice].bars[position][index], wording)
-          } else {
-            ""
-          }
-        )
+    for voice, edit stave in drawn {
+      cell = column.cells[voice]
+      stave.notes = draw_note(cell, column.tick, marks[voice])
+      if columns.is_breath_at(lined_up, at, voice, marks[voice]) { stave.notes.add(" /") }
+      for verse, edit row in stave.words {
+        row = if cell is :begins(index) {
+          draw_word(underlays[verse][voice].bars[position][index], wording)
+        } else {
+          ""
+        }
       }
     }
 
-    bar.add(Block { rows }, gap: 1)
+    add_beside(edit bar, drawn, width_of(drawn) + 1)
   }
 
-  bar.rows[0] = "{label} "
   bar
 }
 
@@ -125,8 +145,9 @@ fn draw_note(cell: Cell, tick: Int, marks: [Mark]) -> Text {
   }
 }
 
+// A note begins with its bar line or other divider, so a space puts the word under its name.
 fn draw_word(item: Placed, wording: Wording) -> Text {
-  syllable = item.syllable else return if item.mark.sound is :note(_) { " ?" } else { " " }
+  syllable = item.syllable else return if item.mark.sound is :note(_) { " ?" } else { "" }
   match wording {
     :as_typed => " {syllable}"
     :bare => " {punctuation.bare(syllable)}"
@@ -141,27 +162,24 @@ fn divider(tick: Int) -> Str {
 
 // Fills each system with as many bars as fit before its closing bar line. A bar is never cut in
 // two.
-fn fill_systems(bars: [Block], room: Int) -> List<Block> {
-  empty = Block { rows: List.filled(bars[0].rows.size, "") }
-  var done = List<Block>(), system = empty, width = 0
-  for at, bar in bars {
-    if at > 0 and width + bar.width() >= room {
-      done.push(replace(edit system, empty))
-      width = 0
+fn fill_systems(bars: [System], blank: [Stave], room: Int) -> List<System> {
+  var filled = List<System>(), used = 0
+  for bar in bars {
+    width = max(unicode.display_width(bar.numbers), width_of(bar.staves))
+    if filled.is_empty() or used + width >= room {
+      filled.push(System { numbers: "", staves: blank })
+      used = 0
     }
 
-    system.add(bar)
-    width += bar.width()
+    edit system = filled[filled.size - 1]
+    system.numbers.add(unicode.pad_end(bar.numbers, width))
+    add_beside(edit system.staves, bar.staves, width)
+    used += width
   }
 
-  done + [system]
-}
-
-fn into_staves(system: Block, hymn: Hymn, verse_count: Int) -> System {
-  var staves = List<Stave>()
-  for at, rows in system.rows[1..].chunks(1 + verse_count) {
-    staves.push(Stave { voice: hymn.parts[at].voice, notes: "{rows[0]}|", words: rows[1..] })
+  for edit system in filled {
+    for edit stave in system.staves { stave.notes.add("|") }
   }
 
-  System { numbers: system.rows[0], staves }
+  filled
 }
