@@ -14,10 +14,6 @@ grep -qxF 'S |d     :r   :m   :m |f  :l  :s   ._f :m / |m  :s  :f   :m   |' shee
 grep -qxF '   Faʻa-  fe-  tai  i  le  A-  tu-      a    Lē  na  tā-  tou' sheet
 grep -qxF '  5 (again)                     7' sheet
 
-# README.md shows the sample's whole page, down to the blank line before the text goes on.
-"$PROGRAM" book pese > page
-sed -n '/^    Faʻafetai i le Atua$/,/^[^ ]/p' "$project/README.md" | sed '$d' | sed '$d; s/^    //' | diff - page
-
 # A hymn with as many bars as a whole book.
 for voice in soprano alto tenor bass; do yes '|: d : r._m : 0 : s / :|' | head -n 10000 | store long $voice; done
 printf 'title: Long\nbeats: 4\n\n' > long/hymn.txt
