@@ -46,7 +46,7 @@ These are the rules that neither SPEC.md nor README.md gives.
 - A digit before a line's first vowel or consonant gets "leave out the number", in the chorus too, and even if the line has no letter. It may be any script's 0 to 9, but `²` and `①` aren't digits.
 
 ### Glottal stops, long vowels and punctuation
-- A line is refused if a glottal stop or a long-vowel mark stands apart from its letter. A glottal stop still touches its letter across combining accents, or a macron typed as `¯` or `ˉ`. An accent other than the combining macron, or a single quote, is refused only before its word's first syllable, as in `le ' a-va`, or in a word with none, since it could end up on another word. So `fa-'-a` is accepted, with the quote under the note before its vowel. No word may begin with a combining accent.
+- A line is refused if a glottal stop or a long-vowel mark stands apart from its letter. A glottal stop still touches its letter across combining accents, or a macron typed as `¯` or `ˉ`. A single quote, or an accent other than the combining macron, needn't touch a letter, so `fa-'-a` is printed with the quote under the note before its vowel. But one is refused where it could end up on another word: before its word's first syllable, or in a word with none, as in `le ' a-va`. So is a combining accent that begins a word.
 - Punctuation that stands alone takes no note, and joins the syllable before it, or the first one in its line.
 - `--no-punctuation` takes out a single quote only if it has nothing beside it in its syllable but other punctuation. So `heav’n` and `fa-'-a` keep theirs, `men!’` loses it, and `‘‘Ia` loses the first.
 - The hyphens and dashes that divide syllables are `-` and U+2010 to U+2014. They and `_` never count as punctuation, even at either end of a line, but other dashes do. Digits, and symbols such as `+` and `~`, aren't punctuation.
